@@ -1,0 +1,18 @@
+# Notes
+
+## Open questions about the spec
+- **Is "recent" measured in calls or in time?** In calls. The package reads no clock, so a machine
+  that sits idle finds the same paths hot when it wakes.
+- **Does a halving come before or after the call that it falls on?** Before. Once a period's calls
+  have been recorded, the next call halves everything and is then counted in full. So the estimate
+  that a call returns is still the path's estimate afterward, and is never 0.
+
+## Rules that must always hold
+1. A path's estimate is never below an exact tally of its calls that is capped and halved in the
+   same way, so a hot path is never missed.
+2. An estimate runs high only through collisions. A call raises only the lowest of its path's
+   counters, and those are all in one block of 64 bytes.
+3. A counter stops at its maximum. The busiest path never wraps around and looks cold.
+4. Raising or halving a counter never disturbs its neighbour.
+5. Old favourites cool: every counter is halved once in each period.
+6. The memory is fixed at creation, and no key can make a call allocate, crash or hang.
