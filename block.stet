@@ -53,3 +53,24 @@ pub inline fn Block.raise(edit self, columns: Columns) -> u8 {
 
   raised
 }
+
+// Halves every counter, rounding down.
+pub inline fn Block.halve(edit self) {
+  claim @is_half_of(old self)
+
+  for row in 0..row_count {
+    for column in 0..column_count { @rows[row][column] >>= 1 }
+  }
+}
+
+pub spec fn Block.is_half_of(self, before: Block) -> Bool {
+  every row in 0..row_count {
+    every column in 0..column_count { @rows[row][column] == before.rows[row][column] / 2 }
+  }
+}
+
+pub simd fn halve_all(edit blocks: [Block]) {
+  claim every at, block in blocks { block.is_half_of(old blocks[at]) }
+
+  for edit block in blocks { block.halve() }
+}

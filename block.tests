@@ -25,3 +25,9 @@ test "a counter stops at its maximum, and nothing carries into its neighbours" {
     expect block == block_with([255, 255, 255, 255])
   }
 }
+
+test "halving rounds down, and no low bit falls into a neighbour" {
+  var blocks = [block_with([255, 1, 0, 7]), block_with([2, 254, 129, 3])]
+  halve_all(edit blocks)
+  expect blocks == [block_with([127, 0, 0, 3]), block_with([1, 127, 64, 1])]
+}

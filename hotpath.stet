@@ -1,7 +1,8 @@
 // Tells a virtual machine which call paths are hot right now, in memory that's fixed at creation.
 //
 // This is a count-min sketch. A path's key is hashed to one block, the size of a cache line, and
-// to four counters in it. The lowest of those is the path's estimate.
+// to four counters in it. The lowest of those is the path's estimate. Once in each period all
+// counters are halved, so that paths that are no longer called cool down.
 
 pub module
 
@@ -19,23 +20,46 @@ pub type BlockCount = Size where it >= 1
 // These take 2 MiB, which is enough for a million paths.
 pub const default_block_count = 32_768
 
-pub type Sketch { blocks: List<Block> } where blocks.size >= 1
+// The number of calls from one halving to the next.
+pub type Period = Int where it >= 1
 
-pub fn Sketch.new(block_count: BlockCount = default_block_count) -> Sketch {
+pub type Sketch {
+  blocks: List<Block>,
+  pub readonly period: Period,
+
+  // The calls that this period still has room for. At 0, the next call begins with a halving.
+  pub readonly calls_left: Int,
+} where blocks.size >= 1 and 0 <= calls_left <= period
+
+// The default period grows with the size, since a small sketch that was seldom halved would fill
+// up, and every path would look busy. At the default size it's 1,048,576 calls.
+pub fn Sketch.new(block_count: BlockCount = default_block_count, period: Period? = none) -> Sketch {
   claim result.byte_size() == 64 * block_count
+  claim result.period == (period else (32 * block_count)) and result.calls_left == result.period
   claim every key: u64 { result.estimate(key) == 0 }
 
-  Sketch { blocks: List.filled(block_count, Block.new()) }
+  calls = period else (32 * block_count)
+  Sketch { blocks: List.filled(block_count, Block.new()), period: calls, calls_left: calls }
 }
 
 // Counts one call of a path, and returns the path's new estimate.
 pub fn Sketch.record(edit self, key: u64) -> u8 {
+  spec halves = old @calls_left == 0
+  spec before = (old self).estimate(key)
+
   claim never allocates
   claim terminates
-  claim @byte_size() == (old self).byte_size()
+  claim @byte_size() == (old self).byte_size() and @period == old @period
+  claim @calls_left == if halves { @period - 1 } else { old @calls_left - 1 }
   claim result == @estimate(key)
-  claim result == min((old self).estimate(key) + 1, 255)
+  claim result == if halves { before / 2 + 1 } else { min(before + 1, 255) }
 
+  if @calls_left == 0 {
+    block.halve_all(edit @blocks)
+    @calls_left = @period
+  }
+
+  @calls_left -= 1
   place = locate(key, @blocks.size)
   @blocks[place.block].raise(place.columns)
 }

@@ -8,13 +8,34 @@ test "a path's calls are counted, and asking counts nothing" {
 
 test "an estimate stops at its maximum" {
   key = each(0, 1, u64.max_value())
-  var sketch = Sketch(block_count: 3)
+  var sketch = Sketch(block_count: 3, period: 600)
   for calls in 1..=600 { expect sketch.record(key) == min(calls, 255) }
 }
 
 test "a sketch takes 2 MiB unless it's given a size" {
   expect Sketch().byte_size() == 2 * 1024 * 1024
   expect Sketch(block_count: 1).byte_size() == 64
+}
+
+test "the default period follows the size" {
+  expect Sketch().period == 1_048_576
+  expect Sketch(block_count: 10).period == 320
+}
+
+test "the call after a full period halves every path, and is then counted in full" {
+  var sketch = Sketch(block_count: 8, period: 12)
+  for _ in 0..7 { _ = sketch.record(1) }
+  for _ in 0..5 { _ = sketch.record(2) }
+  expect sketch.estimate(1) == 7 and sketch.estimate(2) == 5
+  expect sketch.record(2) == 3
+  expect sketch.estimate(1) == 3
+}
+
+test "the shortest period halves at every call, and the longest doesn't overflow" {
+  var shortest = Sketch(1, period: 1), longest = Sketch(1, period: Int.max_value())
+  for calls in 1..=5 {
+    expect shortest.record(9) == 1 and longest.record(9) == calls
+  }
 }
 
 // Real keys are often ids in sequence, aligned addresses, or ids in a word's high half.
