@@ -1,3 +1,5 @@
+import random
+
 test "a path's calls are counted, and asking counts nothing" {
   var sketch = Sketch()
   expect sketch.estimate(7) == 0
@@ -55,4 +57,74 @@ test "regular keys are spread evenly over the blocks and the columns" {
 
   // Rows that chose alike would give far fewer than the 14,200 patterns of independent rows.
   expect patterns.size > 14_000
+}
+
+// A slow sketch in the spec's words, with an exact tally beside it. It takes nothing from the real
+// one but where each key's counters are.
+type Model {
+  block_count: BlockCount,
+  period: Period,
+  calls: Int = 0,
+  counters: Map<Spot, Int> = Map(),
+  tallies: Map<u64, Int> = Map(),
+}
+
+data Spot { block: Int, row: Int, column: Int }
+
+fn Model.spots(self, key: u64) -> List<Spot> {
+  place = locate(key, @block_count)
+  List.filled_by(4, row => Spot { block: place.block, row, column: place.columns[row] })
+}
+
+fn Model.estimate(self, key: u64) -> Int {
+  @spots(key).map(spot => @counters.get(spot) else 0).min() else panic("a key has counters")
+}
+
+fn Model.record(edit self, key: u64) {
+  if @calls % @period == 0 {
+    for _, edit counter in @counters { counter /= 2 }
+    for _, edit tally in @tallies { tally /= 2 }
+  }
+
+  @calls += 1
+  @tallies[key] = min((@tallies.get(key) else 0) + 1, 255)
+  lowest = @estimate(key)
+  for spot in @spots(key) {
+    if (@counters.get(spot) else 0) == lowest and lowest < 255 { @counters[spot] = lowest + 1 }
+  }
+}
+
+fn expect_same_as_model(block_count: BlockCount, period: Period, calls: [u64]) {
+  var sketch = Sketch(block_count, period), model = Model { block_count, period }
+  for key in calls {
+    model.record(key)
+    expect sketch.record(key) == model.estimate(key)
+  }
+
+  for key, tally in model.tallies {
+    expect sketch.estimate(key) == model.estimate(key)
+    expect sketch.estimate(key) >= tally
+  }
+
+  // This includes the counters that no call should have touched.
+  for at, line in sketch.blocks {
+    for row, counters in line.rows {
+      for column, counter in counters {
+        expect counter == (model.counters.get(Spot { block: at, row, column }) else 0)
+      }
+    }
+  }
+}
+
+type FewBlocks = Int where 1 <= it <= 3
+
+test "it agrees with the plain sketch" (block_count: FewBlocks, period: Period, calls: List<u64>) {
+  expect_same_as_model(block_count, period, calls)
+}
+
+// Generated lists are too short to crowd a block or fill a counter.
+test "it agrees with the plain sketch when crowded, and when counters are full" {
+  var rng = random.new(1)
+  calls = List.filled_by(8_000, _ => u64(rng.below(if rng.chance(0.5) { 4 } else { 300 })))
+  expect_same_as_model(each(1, 5), each(7, 100, 3_000, 8_000), calls)
 }
