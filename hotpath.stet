@@ -54,6 +54,12 @@ pub fn Sketch.record(edit self, key: u64) -> u8 {
   claim result == @estimate(key)
   claim result == if halves { before / 2 + 1 } else { min(before + 1, 255) }
 
+  // Apart from the halving, one path's call never lowers another's estimate.
+  claim every other: u64 {
+    earlier = (old self).estimate(other)
+    @estimate(other) >= if halves { earlier / 2 } else { earlier }
+  }
+
   if @calls_left == 0 {
     block.halve_all(edit @blocks)
     @calls_left = @period
