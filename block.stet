@@ -10,6 +10,7 @@ pub const column_count = 16
 // A counter stops here.
 pub const max_count: u8 = 255
 
+pub type Row = Int where 0 <= it < row_count
 pub type Column = Int where 0 <= it < column_count
 
 // The column of a path's counter in each row.

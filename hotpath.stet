@@ -9,7 +9,7 @@ pub module
 must not panic
 
 import splitmix
-import ./block { Block, Columns }
+import ./block { Block, Columns, Row }
 
 // An estimate stops here.
 pub const max_estimate: u8 = block.max_count
@@ -60,6 +60,16 @@ pub fn Sketch.record(edit self, key: u64) -> u8 {
     @estimate(other) >= if halves { earlier / 2 } else { earlier }
   }
 
+  // And it changes no counter but its own.
+  claim every other: u64 {
+    every row in 0..4 {
+      earlier = (old self).counter(other, row)
+      cooled = if halves { earlier / 2 } else { earlier }
+      is_shared = collide(key, other, row, @blocks.size)
+      @counter(other, row) == if is_shared { max(cooled, result) } else { cooled }
+    }
+  }
+
   if @calls_left == 0 {
     block.halve_all(edit @blocks)
     @calls_left = @period
@@ -96,4 +106,19 @@ inline fn locate(key: u64, block_count: BlockCount) -> Place {
     block: Int(hash.mul_high(u64(block_count))),
     columns: [Int(hash & 15), Int((hash >> 4) & 15), Int((hash >> 8) & 15), Int((hash >> 12) & 15)],
   }
+}
+
+// The claims are written in terms of these definitions, which are never compiled.
+
+// A path's counter in one row of its block.
+internal spec fn Sketch.counter(self, key: u64, row: Row) -> u8 {
+  place = locate(key, @blocks.size)
+  @blocks[place.block].rows[row][place.columns[row]]
+}
+
+// Whether two paths have the same counter in a row.
+internal spec fn collide(key: u64, other: u64, row: Row, block_count: BlockCount) -> Bool {
+  place = locate(key, block_count)
+  other_place = locate(other, block_count)
+  place.block == other_place.block and place.columns[row] == other_place.columns[row]
 }
