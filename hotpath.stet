@@ -14,6 +14,10 @@ import ./block { Block, Columns, Row }
 // An estimate stops here.
 pub const max_estimate: u8 = block.max_count
 
+// A path is hot from this estimate up. It's low enough that a path at the maximum is still hot
+// after one halving, so the busiest paths don't flicker, and high enough that it's cold after two.
+pub const hot_estimate: u8 = 64
+
 // A sketch's size, in blocks of 64 bytes.
 pub type BlockCount = Size where it >= 1
 
@@ -87,6 +91,16 @@ pub fn Sketch.estimate(self, key: u64) -> u8 {
 
   place = locate(key, @blocks.size)
   @blocks[place.block].lowest(place.columns)
+}
+
+// Says whether a path is hot, without counting a call. After `record`, compare its result with
+// `hot_estimate` instead, which saves hashing the key again.
+pub fn Sketch.is_hot(self, key: u64) -> Bool {
+  claim never allocates
+  claim terminates
+  claim result == (@estimate(key) >= 64)
+
+  @estimate(key) >= hot_estimate
 }
 
 // Returns the memory that the counters take.

@@ -40,6 +40,24 @@ test "the shortest period halves at every call, and the longest doesn't overflow
   }
 }
 
+test "a path turns hot at its 64th call" {
+  var sketch = Sketch()
+  for calls in 1..=100 {
+    _ = sketch.record(7)
+    expect sketch.is_hot(7) == (calls >= 64)
+  }
+}
+
+test "an old favourite is hot through one halving and cold after two, and then is forgotten" {
+  var sketch = Sketch(block_count: 8, period: 300)
+  for _ in 0..300 { _ = sketch.record(1) }
+  for estimate in [127, 63, 31, 15, 7, 3, 1, 0] {
+    for _ in 0..300 { _ = sketch.record(2) }
+    expect sketch.estimate(1) == estimate and sketch.is_hot(1) == (estimate == 127)
+    expect sketch.is_hot(2)
+  }
+}
+
 // Real keys are often ids in sequence, aligned addresses, or ids in a word's high half.
 test "regular keys are spread evenly over the blocks and the columns" {
   stride = each(u64(1), 16, 4096, 1 << 32, 1 << 48)
