@@ -1,0 +1,101 @@
+// Runs a hundred million calls over a million paths through a default sketch, once for each kind of
+// load. It times the sketch, and checks every estimate against an exact tally.
+import hotpath { Sketch }
+import random
+
+const path_count = 1_000_000
+const period = 1_048_576
+
+// The calls are made up a batch at a time, so that the sketch can be timed alone.
+const batch_count = 1000
+const batch_size = 100_000
+
+// In an even load all paths are equally likely, which is the worst case for the processor's cache.
+// In a skewed one the nth favourite gets a share of about 1/n, and the favourites change ten times.
+type Load = even | skewed
+
+fn pick_path(load: Load, batch: Int, edit rng: random.Rng) -> Int {
+  match load {
+    :even => rng.below(path_count)
+    :skewed => {
+      rank = F64(path_count).pow(rng.float()).to_int() else panic("the rank is finite")
+      phase = batch * 10 / batch_count
+      (rank + phase * (path_count / 10)) % path_count
+    }
+  }
+}
+
+// A key looks like the address of a function.
+fn key_of(path: Int) -> u64 { u64(0x7f00_0000_0000 + 16 * path) }
+
+// The table of every path that the sketch does without.
+type Tallies { counts: List<u8> = List.filled(path_count, 0), calls: Int = 0 }
+
+fn Tallies.record(edit self, path: Int) -> u8 {
+  if @calls % period == 0 {
+    for edit count in @counts { count /= 2 }
+  }
+
+  @calls += 1
+  if @counts[path] < 255 { @counts[path] += 1 }
+  @counts[path]
+}
+
+type Score {
+  time: Duration = 0s,
+  too_low: Int = 0,
+  too_high: Int = 0,
+  hot: Int = 0,
+
+  // Calls that were told a path is hot, when its tally was under half of what's needed.
+  far_from_hot: Int = 0,
+}
+
+fn Score.add(edit self, estimate: u8, tally: u8) {
+  @too_low += Int(estimate < tally)
+  @too_high += Int(estimate > tally)
+  @hot += Int(tally >= hotpath.hot_estimate)
+  @far_from_hot += Int(estimate >= hotpath.hot_estimate and tally < hotpath.hot_estimate / 2)
+}
+
+fn run(load: Load) -> Score {
+  var sketch = Sketch(), tallies = Tallies {}, score = Score {}, rng = random.new(1)
+  var paths = List.filled(batch_size, 0), estimates = List.filled(batch_size, u8(0))
+  for batch in 0..batch_count {
+    for edit path in paths { path = pick_path(load, batch, edit rng) }
+
+    start = Clock.monotonic()
+    for at, path in paths { estimates[at] = sketch.record(key_of(path)) }
+    score.time += Clock.monotonic() - start
+
+    for at, path in paths { score.add(estimates[at], tallies.record(path)) }
+  }
+
+  score
+}
+
+fn main() -> u8 {
+  calls = batch_count * batch_size
+  var passed = true
+  for load in Load.all {
+    score = run(load)
+    Console.print("{load.name}: {calls.with_commas()} calls in {score.time.ms()} ms")
+    Console.print("  below the tally: {score.too_low.with_commas()}")
+    Console.print("  above the tally: {score.too_high.with_commas()}")
+    Console.print("  hot by the tally: {score.hot.with_commas()}")
+    Console.print("  called hot, but far from it: {score.far_from_hot.with_commas()}")
+
+    // A hash that bunched paths together would never run low, but it would go over these limits.
+    too_high_limit = match load {
+      :even => calls / 3
+      :skewed => calls / 100
+    }
+
+    if score.too_low > 0 or score.too_high > too_high_limit or score.far_from_hot > 100 {
+      Console.print("  FAILED")
+      passed = false
+    }
+  }
+
+  if passed { 0 } else { 1 }
+}
