@@ -51,6 +51,7 @@ pub fn Sketch.record(edit self, key: u64) -> u8 {
   spec halves = old @calls_left == 0
   spec before = (old self).estimate(key)
 
+  claim never panics
   claim never allocates
   claim terminates
   claim @byte_size() == (old self).byte_size() and @period == old @period
@@ -86,6 +87,7 @@ pub fn Sketch.record(edit self, key: u64) -> u8 {
 
 // Returns a path's estimate, without counting a call.
 pub fn Sketch.estimate(self, key: u64) -> u8 {
+  claim never panics
   claim never allocates
   claim terminates
 
@@ -96,6 +98,7 @@ pub fn Sketch.estimate(self, key: u64) -> u8 {
 // Says whether a path is hot, without counting a call. After `record`, compare its result with
 // `hot_estimate` instead, which saves hashing the key again.
 pub fn Sketch.is_hot(self, key: u64) -> Bool {
+  claim never panics
   claim never allocates
   claim terminates
   claim result == (@estimate(key) >= 64)
