@@ -20,7 +20,6 @@ pub fn estimate_after(calls: [u64], key: u64, block_count: BlockCount, period: P
 
   var sketch = Sketch(block_count, period)
   for at, call in calls {
-    invariant sketch.period == period
     invariant sketch.calls_left == if at == 0 { period } else { period - 1 - (at - 1) % period }
     invariant sketch.estimate(key) >= tally(key, calls[..at], period)
 
@@ -45,7 +44,6 @@ pub fn estimate_with_own_counter(
 
   var sketch = Sketch(block_count, period)
   for at, call in calls {
-    invariant sketch.period == period and sketch.byte_size() == 64 * block_count
     invariant sketch.calls_left == if at == 0 { period } else { period - 1 - (at - 1) % period }
     invariant sketch.estimate(key) == tally(key, calls[..at], period)
     invariant sketch.counter(key, row) == sketch.estimate(key)
