@@ -1,4 +1,5 @@
 import random
+import sim
 
 test "a path's calls are counted, and asking counts nothing" {
   var sketch = Sketch()
@@ -78,7 +79,7 @@ test "regular keys are spread evenly over the blocks and the columns" {
 }
 
 // A slow sketch in the spec's words, with an exact tally beside it. It takes nothing from the real
-// one but where each key's counters are.
+// one, so it also notices if a key's counters move.
 type Model {
   block_count: BlockCount,
   period: Period,
@@ -90,8 +91,9 @@ type Model {
 data Spot { block: Int, row: Int, column: Int }
 
 fn Model.spots(self, key: u64) -> List<Spot> {
-  place = locate(key, @block_count)
-  List.filled_by(4, row => Spot { block: place.block, row, column: place.columns[row] })
+  hash = splitmix.mix(key)
+  at = Int(hash.mul_high(u64(@block_count)))
+  List.filled_by(4, row => Spot { block: at, row, column: Int((hash >> (4 * row)) % 16) })
 }
 
 fn Model.estimate(self, key: u64) -> Int {
@@ -145,4 +147,20 @@ test "it agrees with the plain sketch when crowded, and when counters are full" 
   var rng = random.new(1)
   calls = List.filled_by(8_000, _ => u64(rng.below(if rng.chance(0.5) { 4 } else { 300 })))
   expect_same_as_model(each(1, 5), each(7, 100, 3_000, 8_000), calls)
+}
+
+// A machine's calls come in bursts, which can fill a counter and run across a halving.
+fn any_bursts(count: Int) -> List<u64> {
+  var calls = List<u64>()
+  for _ in 0..count {
+    key = sim.one_of([0, u64.max_value(), u64(Sim.below(4)), 0x7f00_0000 + 16 * u64(Sim.below(99))])
+    calls.grow_by(sim.one_of([1, 2, 127, 254, 255, 256, Sim.below(300)]), key)
+  }
+
+  calls
+}
+
+test "it agrees with the plain sketch on bursts" (block_count: FewBlocks, count: u8) {
+  period = sim.one_of([254, 255, 256, 1 + Sim.below(2000)])
+  expect_same_as_model(block_count, period, any_bursts(count % 12))
 }
