@@ -1,8 +1,8 @@
-const diagonal: Columns = [0, 5, 10, 15]
+const diagonal = Columns { bits: 0xfa50 }
 
 fn block_with(counts: [u8; 4]) -> Block {
   var block = Block.new()
-  for row, count in counts { block.rows[row][diagonal[row]] = count }
+  for row, count in counts { block.counter(row, diagonal.in_row(row)) = count }
   block
 }
 
@@ -30,4 +30,30 @@ test "halving rounds down, and no low bit falls into a neighbour" {
   var blocks = [block_with([255, 1, 0, 7]), block_with([2, 254, 129, 3])]
   halve_all(edit blocks)
   expect blocks == [block_with([127, 0, 0, 3]), block_with([1, 127, 64, 1])]
+}
+
+// One counter at a time, with no vectors.
+fn Block.plain_raise(edit self, columns: Columns) -> u8 {
+  raised = @lowest(columns).saturating_add(1)
+  for row in 0..row_count {
+    edit counter = @counter(row, columns.in_row(row))
+    counter = max(counter, raised)
+  }
+
+  raised
+}
+
+test "the vectors raise the same counters as a plain loop" (block: Block, columns: Columns) {
+  var fast = block, plain = block
+  expect fast.raise(columns) == plain.plain_raise(columns)
+  expect fast == plain
+}
+
+test "every pair of columns is found, in both halves of a block" {
+  var fast = Block.new(), plain = Block.new()
+  for byte in 0..256 {
+    columns = Columns { bits: u16(byte + 256 * (byte * 7 % 256)) }
+    expect fast.raise(columns) == plain.plain_raise(columns)
+    expect fast == plain
+  }
 }

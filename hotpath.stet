@@ -8,6 +8,7 @@ pub module
 
 must not panic
 
+import hint
 import splitmix
 import ./block { Block, Columns, Row }
 
@@ -47,7 +48,7 @@ pub fn Sketch.new(block_count: BlockCount = default_block_count, period: Period?
 }
 
 // Counts one call of a path, and returns the path's new estimate.
-pub fn Sketch.record(edit self, key: u64) -> u8 {
+pub inline fn Sketch.record(edit self, key: u64) -> u8 {
   spec halves = old @calls_left == 0
   spec before = (old self).estimate(key)
 
@@ -76,6 +77,7 @@ pub fn Sketch.record(edit self, key: u64) -> u8 {
   }
 
   if @calls_left == 0 {
+    hint.cold_path()
     block.halve_all(edit @blocks)
     @calls_left = @period
   }
@@ -119,10 +121,7 @@ inline fn locate(key: u64, block_count: BlockCount) -> Place {
   claim result.block < block_count
 
   hash = splitmix.mix(key)
-  Place {
-    block: Int(hash.mul_high(u64(block_count))),
-    columns: [Int(hash & 15), Int((hash >> 4) & 15), Int((hash >> 8) & 15), Int((hash >> 12) & 15)],
-  }
+  Place { block: Int(hash.mul_high(u64(block_count))), columns: Columns { bits: u16.wrap(hash) } }
 }
 
 // The claims are written in terms of these definitions, which are never compiled.
@@ -130,12 +129,12 @@ inline fn locate(key: u64, block_count: BlockCount) -> Place {
 // A path's counter in one row of its block.
 internal spec fn Sketch.counter(self, key: u64, row: Row) -> u8 {
   place = locate(key, @blocks.size)
-  @blocks[place.block].rows[row][place.columns[row]]
+  @blocks[place.block].counter(row, place.columns.in_row(row))
 }
 
 // Whether two paths have the same counter in a row.
 internal spec fn collide(key: u64, other: u64, row: Row, block_count: BlockCount) -> Bool {
   place = locate(key, block_count)
   other_place = locate(other, block_count)
-  place.block == other_place.block and place.columns[row] == other_place.columns[row]
+  place.block == other_place.block and place.columns.in_row(row) == other_place.columns.in_row(row)
 }

@@ -66,7 +66,7 @@ test "regular keys are spread evenly over the blocks and the columns" {
   for n in 0..16_000 {
     place = locate(u64(n) * stride, 100)
     in_block[place.block] += 1
-    for row, column in place.columns { in_column[row][column] += 1 }
+    for row in 0..4 { in_column[row][place.columns.in_row(row)] += 1 }
     patterns.add(place.columns)
   }
 
@@ -128,9 +128,10 @@ fn expect_same_as_model(block_count: BlockCount, period: Period, calls: [u64]) {
 
   // This includes the counters that no call should have touched.
   for at, line in sketch.blocks {
-    for row, counters in line.rows {
-      for column, counter in counters {
-        expect counter == (model.counters.get(Spot { block: at, row, column }) else 0)
+    for row in 0..4 {
+      for column in 0..16 {
+        expect line.counter(row, column)
+          == (model.counters.get(Spot { block: at, row, column }) else 0)
       }
     }
   }
