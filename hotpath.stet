@@ -11,6 +11,7 @@ must not panic
 import hint
 import splitmix
 import ./block { Block, Columns, Row }
+import ./saturated { Saturated }
 
 // An estimate stops here.
 pub const max_estimate: u8 = block.max_count
@@ -25,16 +26,25 @@ pub type BlockCount = Size where it >= 1
 // These take 2 MiB, which is enough for a million paths.
 pub const default_block_count = 32_768
 
+// The cache of saturated keys adds 0.4% to a sketch, up to 8 KiB. A larger one was no faster.
+const blocks_per_slot = 32
+const max_slot_count = 1024
+
 // The number of calls from one halving to the next.
 pub type Period = Int where it >= 1
 
 pub type Sketch {
   blocks: List<Block>,
+  saturated: Saturated,
   pub readonly period: Period,
 
   // The calls that this period still has room for. At 0, the next call begins with a halving.
   pub readonly calls_left: Int,
 } where blocks.size >= 1 and 0 <= calls_left <= period
+  // The cache is never stale.
+  tested claim every key: u64 {
+    if @saturated.has(key) { @estimate(key) == 255 }
+  }
 
 // The default period grows with the size, since a small sketch that was seldom halved would fill
 // up, and every path would look busy. At the default size it's 1,048,576 calls.
@@ -44,7 +54,12 @@ pub fn Sketch.new(block_count: BlockCount = default_block_count, period: Period?
   claim every key: u64 { result.estimate(key) == 0 }
 
   calls = period else (32 * block_count)
-  Sketch { blocks: List.filled(block_count, Block.new()), period: calls, calls_left: calls }
+  Sketch {
+    blocks: List.filled(block_count, Block.new()),
+    saturated: Saturated((block_count / blocks_per_slot).clamp(1, max_slot_count)),
+    period: calls,
+    calls_left: calls,
+  }
 }
 
 // Counts one call of a path, and returns the path's new estimate.
@@ -79,12 +94,21 @@ pub inline fn Sketch.record(edit self, key: u64) -> u8 {
   if @calls_left == 0 {
     hint.cold_path()
     block.halve_all(edit @blocks)
+    @saturated.clear()
     @calls_left = @period
   }
 
   @calls_left -= 1
+  if @saturated.has(key) { return max_estimate }
+
   place = locate(key, @blocks.size)
-  @blocks[place.block].raise(place.columns)
+  raised = @blocks[place.block].raise(place.columns)
+  if raised == max_estimate {
+    hint.cold_path()
+    @saturated.add(key)
+  }
+
+  raised
 }
 
 // Returns a path's estimate, without counting a call.

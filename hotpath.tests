@@ -34,6 +34,16 @@ test "the call after a full period halves every path, and is then counted in ful
   expect sketch.estimate(1) == 3
 }
 
+test "paths at the maximum cool at a halving, and stay cooled when another reaches it" {
+  var sketch = Sketch(block_count: 256, period: 900)
+  for key in 0..3 {
+    for _ in 0..300 { _ = sketch.record(u64(key)) }
+  }
+
+  for _ in 0..300 { _ = sketch.record(3) }
+  for key in 0..3 { expect sketch.record(u64(key)) == 128 }
+}
+
 test "the shortest period halves at every call, and the longest doesn't overflow" {
   var shortest = Sketch(1, period: 1), longest = Sketch(1, period: Int.max_value())
   for calls in 1..=5 {
@@ -161,7 +171,8 @@ fn any_bursts(count: Int) -> List<u64> {
   calls
 }
 
-test "it agrees with the plain sketch on bursts" (block_count: FewBlocks, count: u8) {
+test "it agrees with the plain sketch on bursts" (count: u8) {
+  block_count = sim.one_of([1, 2, 3, 64, 128])  // The last two can cache several keys at once.
   period = sim.one_of([254, 255, 256, 1 + Sim.below(2000)])
   expect_same_as_model(block_count, period, any_bursts(count % 12))
 }
