@@ -10,7 +10,8 @@ must not panic
 
 import hint
 import splitmix
-import ./block { Block, Columns, Row }
+import ./block { Columns, Row }
+import ./blocks { Blocks }
 import ./saturated { Saturated }
 
 // An estimate stops here.
@@ -21,7 +22,7 @@ pub const max_estimate: u8 = block.max_count
 pub const hot_estimate: u8 = 64
 
 // A sketch's size, in blocks of 64 bytes.
-pub type BlockCount = Size where it >= 1
+pub type BlockCount = blocks.BlockCount
 
 // These take 2 MiB, which is enough for a million paths.
 pub const default_block_count = 32_768
@@ -34,13 +35,13 @@ const max_slot_count = 1024
 pub type Period = Int where it >= 1
 
 pub type Sketch {
-  blocks: List<Block>,
+  blocks: Blocks,
   saturated: Saturated,
   pub readonly period: Period,
 
   // The calls that this period still has room for. At 0, the next call begins with a halving.
   pub readonly calls_left: Int,
-} where blocks.size >= 1 and 0 <= calls_left <= period
+} where 0 <= calls_left <= period
   // The cache is never stale.
   tested claim every key: u64 {
     if @saturated.has(key) { @estimate(key) == 255 }
@@ -55,7 +56,7 @@ pub fn Sketch.new(block_count: BlockCount = default_block_count, period: Period?
 
   calls = period else (32 * block_count)
   Sketch {
-    blocks: List.filled(block_count, Block.new()),
+    blocks: Blocks(block_count),
     saturated: Saturated((block_count / blocks_per_slot).clamp(1, max_slot_count)),
     period: calls,
     calls_left: calls,
@@ -93,7 +94,7 @@ pub inline fn Sketch.record(edit self, key: u64) -> u8 {
 
   if @calls_left == 0 {
     hint.cold_path()
-    block.halve_all(edit @blocks)
+    @blocks.halve()
     @saturated.clear()
     @calls_left = @period
   }
@@ -102,7 +103,7 @@ pub inline fn Sketch.record(edit self, key: u64) -> u8 {
   if @saturated.has(key) { return max_estimate }
 
   place = locate(key, @blocks.size)
-  raised = @blocks[place.block].raise(place.columns)
+  raised = @blocks.at(place.block).raise(place.columns)
   if raised == max_estimate {
     hint.cold_path()
     @saturated.add(key)
@@ -118,7 +119,7 @@ pub fn Sketch.estimate(self, key: u64) -> u8 {
   claim terminates
 
   place = locate(key, @blocks.size)
-  @blocks[place.block].lowest(place.columns)
+  @blocks.at(place.block).lowest(place.columns)
 }
 
 // Says whether a path is hot, without counting a call. After `record`, compare its result with
@@ -153,7 +154,7 @@ inline fn locate(key: u64, block_count: BlockCount) -> Place {
 // A path's counter in one row of its block.
 internal spec fn Sketch.counter(self, key: u64, row: Row) -> u8 {
   place = locate(key, @blocks.size)
-  @blocks[place.block].counter(row, place.columns.in_row(row))
+  @blocks.at(place.block).counter(row, place.columns.in_row(row))
 }
 
 // Whether two paths have the same counter in a row.

@@ -137,7 +137,8 @@ fn expect_same_as_model(block_count: BlockCount, period: Period, calls: [u64]) {
   }
 
   // This includes the counters that no call should have touched.
-  for at, line in sketch.blocks {
+  for at in 0..block_count {
+    line = sketch.blocks.at(at)
     for row in 0..4 {
       for column in 0..16 {
         expect line.counter(row, column)
@@ -175,4 +176,14 @@ test "it agrees with the plain sketch on bursts" (count: u8) {
   block_count = sim.one_of([1, 2, 3, 64, 128])  // The last two can cache several keys at once.
   period = sim.one_of([254, 255, 256, 1 + Sim.below(2000)])
   expect_same_as_model(block_count, period, any_bursts(count % 12))
+}
+
+test "it agrees with the plain sketch at the default size, where the blocks are in two lists" {
+  keys = List.filled_by(20_000, n => u64(n)).filter(key => locate(key, 32_768).block >= 32_600)
+  expect keys.any(key => locate(key, 32_768).block < 32_704)
+  expect keys.any(key => locate(key, 32_768).block >= 32_704)
+
+  var rng = random.new(1)
+  calls = List.filled_by(2_000, _ => keys[rng.below(keys.size)])
+  expect_same_as_model(32_768, 700, calls)
 }

@@ -1,0 +1,47 @@
+// A sketch's blocks, which are numbered like one list but kept in two, so that they fit huge pages.
+//
+// Calls land on blocks at random, so they're faster if all the blocks are in one huge page of 2 MiB
+// than in 512 small ones. Stet's allocator asks Linux for huge pages, and Linux aligns a mapping to
+// them only if it's a whole number of them. But the allocator adds 4 KiB to a large list, so a list
+// of just 2 MiB gets none. One that's 4 KiB shorter does. Elsewhere the split just gains nothing.
+
+import hint
+import ./block { Block }
+
+const blocks_per_huge_page = 32_768
+const blocks_per_small_page = 64
+
+pub type BlockCount = Size where it >= 1
+
+pub type Blocks { pub readonly size: BlockCount, most: List<Block>, rest: List<Block> }
+  where most.size + rest.size == size
+
+pub fn Blocks.new(size: BlockCount) -> Blocks {
+  tested claim result.size == size
+  tested claim every at in 0..size { result.at(at) == Block.new() }
+
+  held_back = if size % blocks_per_huge_page == 0 { blocks_per_small_page } else { 0 }
+  Blocks {
+    size,
+    most: List.filled(size - held_back, Block.new()),
+    rest: List.filled(held_back, Block.new()),
+  }
+}
+
+pub fn Blocks.at(self, at: Size) -> edit Block {
+  if at < @most.size {
+    @most[at]
+  } else {
+    hint.cold_path()
+    @rest[at - @most.size]
+  }
+}
+
+// Halves every counter, rounding down.
+pub inline fn Blocks.halve(edit self) {
+  tested claim @size == old @size
+  tested claim every at in 0..@size { @at(at).is_half_of((old self).at(at)) }
+
+  block.halve_all(edit @most)
+  block.halve_all(edit @rest)
+}

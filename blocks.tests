@@ -1,0 +1,8 @@
+test "each number has a block of its own, and a halving reaches them all" {
+  size = each(1, 64, 32_767, 32_768, 32_769, 65_536)
+  var blocks = Blocks(size)
+  first = max(0, size - 70)
+  for at in first..size { blocks.at(at).counter(0, 0) = u8(2 * (size - at)) }
+  blocks.halve()
+  for at in first..size { expect blocks.at(at).counter(0, 0) == size - at }
+}
