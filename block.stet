@@ -38,14 +38,13 @@ pub inline fn Block.lowest(self, columns: Columns) -> u8 {
   )
 }
 
-// Two rows side by side, as one vector.
-type RowPair = [u8; 32]
+// A vector holds a pair of rows side by side: rows 0 and 1, or rows 2 and 3.
+type Lanes = [u8; 32]
+type Pair = Int where 0 <= it < 2
 
-// For a byte of `Columns`, a vector in which every lane has the column for its row. Loading one is
-// quicker than making it.
-const column_lanes: [RowPair; 256] = make_column_lanes()
+const column_lanes: [Lanes; 256] = make_column_lanes()
 
-fn make_column_lanes() -> [RowPair; 256] {
+fn make_column_lanes() -> [Lanes; 256] {
   var lanes = [[u8(0); 32]; 256]
   for byte in 0..256 {
     for k in 0..32 {
@@ -53,6 +52,18 @@ fn make_column_lanes() -> [RowPair; 256] {
     }
   }
 
+  lanes
+}
+
+// Turns a byte of `Columns` into a vector in which each lane has the column for its row. Loading
+// that from a table is quicker than making it.
+inline fn lanes_of(byte: u8) -> Lanes {
+  claim every k in 0..32 {
+    result[k] == if k < 16 { byte % 16 } else { byte / 16 }
+  }
+
+  var lanes = [u8(0); 32]
+  for k in 0..32 { lanes[k] = column_lanes[byte][k] }
   lanes
 }
 
@@ -65,8 +76,8 @@ fn make_column_lanes() -> [RowPair; 256] {
 pub inline fn Block.raise(edit self, columns: Columns) -> u8 {
   spec lowest = (old self).lowest(columns)
 
-  tested claim result == min(lowest + 1, 255) and result == @lowest(columns)
-  tested claim every row in 0..row_count {
+  claim result == min(lowest + 1, 255) and result == @lowest(columns)
+  claim every row in 0..row_count {
     every column in 0..column_count {
       before = (old self).counter(row, column)
       is_raised = column == columns.in_row(row) and before == lowest and before < 255
@@ -74,38 +85,59 @@ pub inline fn Block.raise(edit self, columns: Columns) -> u8 {
     }
   }
 
-  var top = [u8(0); 32], bottom = [u8(0); 32]
-  for k in 0..32 { top[k] = @counters[k] }
-  for k in 0..32 { bottom[k] = @counters[32 + k] }
+  top_columns = lanes_of(u8.wrap(columns.bits))
+  bottom_columns = lanes_of(u8(columns.bits >> 8))
+  prove every k in 0..32 { top_columns[k] == columns.in_row(k / 16) }
+  prove every k in 0..32 { bottom_columns[k] == columns.in_row(2 + k / 16) }
 
-  var top_columns = [u8(0); 32], bottom_columns = [u8(0); 32]
-  for k in 0..32 { top_columns[k] = column_lanes[columns.bits & 255][k] }
-  for k in 0..32 { bottom_columns[k] = column_lanes[columns.bits >> 8][k] }
+  top = @pick(0, top_columns)
+  bottom = @pick(1, bottom_columns)
 
-  // The left lanes get the lower of the path's counters in rows 0 and 2, and the right lanes that
-  // of rows 1 and 3. The compiler needs the masks to see that each lookup is a shuffle.
+  // Every lane gets the new lowest, from the left lanes' two counters and the right lanes' two.
   var lower = [u8(0); 32], raised = [u8(0); 32]
-  for k in 0..32 {
-    lower[k] =
-      min(top[(k & 16) + Int(top_columns[k] & 15)], bottom[(k & 16) + Int(bottom_columns[k] & 15)])
-  }
-
-  // Every lane gets the new lowest.
+  for k in 0..32 { lower[k] = min(top[k], bottom[k]) }
   for k in 0..32 {
     raised[k] = min(min(lower[k], lower[k ^ 16]), max_count - 1) + 1
   }
 
-  for k in 0..32 {
-    is_own = top_columns[k] == u8(k % 16)
-    @counters[k] = max(top[k], if is_own { raised[k] } else { 0 })
-  }
+  prove every k in 0..32 { raised[k] == min(lowest + 1, 255) }
 
-  for k in 0..32 {
-    is_own = bottom_columns[k] == u8(k % 16)
-    @counters[32 + k] = max(bottom[k], if is_own { raised[k] } else { 0 })
+  @lift(0, top_columns, raised)
+  @lift(1, bottom_columns, raised)
+  prove every row in 0..row_count {
+    every column in 0..column_count {
+      before = (old self).counter(row, column)
+      @counter(row, column)
+        == if column == columns.in_row(row) { max(before, raised[0]) } else { before }
+    }
   }
 
   raised[0]
+}
+
+// Returns, in each lane, the counter in that lane's row and in the column that `columns` gives it.
+inline fn Block.pick(self, pair: Pair, columns: Lanes) -> Lanes {
+  claim every k in 0..32 { result[k] == @counter(2 * pair + k / 16, columns[k] % 16) }
+
+  var rows = [u8(0); 32], picked = [u8(0); 32]
+  for k in 0..32 { rows[k] = @counters[32 * pair + k] }
+
+  // The compiler needs both masks to see that this is a shuffle.
+  for k in 0..32 { picked[k] = rows[(k & 16) + Int(columns[k] & 15)] }
+  picked
+}
+
+// Brings each counter up to `least`, if it's in the column that `columns` gives its lane.
+inline fn Block.lift(edit self, pair: Pair, columns: Lanes, least: Lanes) {
+  claim every at, before in old @counters {
+    is_chosen = at / 32 == pair and columns[at % 32] == at % 16
+    @counters[at] == if is_chosen { max(before, least[at % 32]) } else { before }
+  }
+
+  for k in 0..32 {
+    edit counter = @counters[32 * pair + k]
+    counter = max(counter, if columns[k] == u8(k % 16) { least[k] } else { 0 })
+  }
 }
 
 pub spec fn Block.is_half_of(self, before: Block) -> Bool {
@@ -114,7 +146,7 @@ pub spec fn Block.is_half_of(self, before: Block) -> Bool {
 
 // Halves every counter, rounding down.
 pub simd fn halve_all(edit blocks: [Block]) {
-  tested claim every at, block in blocks { block.is_half_of(old blocks[at]) }
+  claim every at, block in blocks { block.is_half_of(old blocks[at]) }
 
   for edit block in blocks {
     for edit counter in block.counters { counter >>= 1 }

@@ -17,8 +17,8 @@ pub type Blocks { pub readonly size: BlockCount, most: List<Block>, rest: List<B
   where most.size + rest.size == size
 
 pub fn Blocks.new(size: BlockCount) -> Blocks {
-  tested claim result.size == size
-  tested claim every at in 0..size { result.at(at) == Block.new() }
+  claim result.size == size
+  claim every at in 0..size { result.at(at) == Block.new() }
 
   held_back = if size % blocks_per_huge_page == 0 { blocks_per_small_page } else { 0 }
   Blocks {
@@ -39,8 +39,8 @@ pub fn Blocks.at(self, at: Size) -> edit Block {
 
 // Halves every counter, rounding down.
 pub inline fn Blocks.halve(edit self) {
-  tested claim @size == old @size
-  tested claim every at in 0..@size { @at(at).is_half_of((old self).at(at)) }
+  claim @size == old @size
+  claim every at in 0..@size { @at(at).is_half_of((old self).at(at)) }
 
   block.halve_all(edit @most)
   block.halve_all(edit @rest)

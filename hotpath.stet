@@ -43,7 +43,7 @@ pub type Sketch {
   pub readonly calls_left: Int,
 } where 0 <= calls_left <= period
   // The cache is never stale.
-  tested claim every key: u64 {
+  claim every key: u64 {
     if @saturated.has(key) { @estimate(key) == 255 }
   }
 

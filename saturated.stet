@@ -15,7 +15,7 @@ pub type Saturated {
 } where slots.size >= 1
 
 pub fn Saturated.new(slot_count: SlotCount) -> Saturated {
-  tested claim every key: u64 { not result.has(key) }
+  claim every key: u64 { not result.has(key) }
 
   Saturated { slots: List.filled(slot_count, u64(0)), is_empty: true }
 }
@@ -26,8 +26,8 @@ pub inline fn Saturated.has(self, key: u64) -> Bool {
 
 pub inline fn Saturated.add(edit self, key: u64) {
   // It may forget a key, but it never makes one up.
-  tested claim @has(key)
-  tested claim every other: u64 {
+  claim @has(key)
+  claim every other: u64 {
     if @has(other) { other == key or (old self).has(other) }
   }
 
@@ -41,7 +41,7 @@ pub inline fn Saturated.add(edit self, key: u64) {
 }
 
 pub inline fn Saturated.clear(edit self) {
-  tested claim every key: u64 { not @has(key) }
+  claim every key: u64 { not @has(key) }
 
   @is_empty = true
 }
