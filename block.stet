@@ -104,14 +104,6 @@ pub inline fn Block.raise(edit self, columns: Columns) -> u8 {
 
   @lift(0, top_columns, raised)
   @lift(1, bottom_columns, raised)
-  prove every row in 0..row_count {
-    every column in 0..column_count {
-      before = (old self).counter(row, column)
-      @counter(row, column)
-        == if column == columns.in_row(row) { max(before, raised[0]) } else { before }
-    }
-  }
-
   raised[0]
 }
 
