@@ -5,7 +5,6 @@
 // them only if it's a whole number of them. But the allocator adds 4 KiB to a large list, so a list
 // of just 2 MiB gets none. One that's 4 KiB shorter does. Elsewhere the split just gains nothing.
 
-import hint
 import ./block { Block }
 
 const blocks_per_huge_page = 32_768
@@ -29,12 +28,7 @@ pub fn Blocks.new(size: BlockCount) -> Blocks {
 }
 
 pub fn Blocks.at(self, at: Size) -> edit Block {
-  if at < @most.size {
-    @most[at]
-  } else {
-    hint.cold_path()
-    @rest[at - @most.size]
-  }
+  if at < @most.size { @most[at] } else { @rest[at - @most.size] }
 }
 
 // Halves every counter, rounding down.

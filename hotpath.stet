@@ -8,7 +8,6 @@ pub module
 
 must not panic
 
-import hint
 import splitmix
 import ./block { Columns, Row }
 import ./blocks { Blocks }
@@ -93,7 +92,6 @@ pub inline fn Sketch.record(edit self, key: u64) -> u8 {
   }
 
   if @calls_left == 0 {
-    hint.cold_path()
     @blocks.halve()
     @saturated.clear()
     @calls_left = @period
@@ -104,10 +102,7 @@ pub inline fn Sketch.record(edit self, key: u64) -> u8 {
 
   place = locate(key, @blocks.size)
   raised = @blocks.at(place.block).raise(place.columns)
-  if raised == max_estimate {
-    hint.cold_path()
-    @saturated.add(key)
-  }
+  if raised == max_estimate { @saturated.add(key) }
 
   raised
 }
