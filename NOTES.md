@@ -16,3 +16,4 @@
 4. Raising or halving a counter never disturbs its neighbour.
 5. Old favourites cool: every counter is halved once in each period.
 6. The memory is fixed at creation, and no key can make a call allocate, crash or hang.
+7. The cache of saturated keys never changes an answer, and is emptied at each halving.
