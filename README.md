@@ -72,8 +72,9 @@ The program peaks at 2.1 MB. Three things make it fast, and none of them changes
 These cases are slower:
 - **On an x86-64 processor without AVX2, mark the function that calls `record` as `simd fn`.** A call
   then takes about 14 ns. Otherwise the compiler doesn't use vectors there, and it takes about 350.
-  JavaScript has no vectors either, and hasn't been timed.
-- The call that begins a period takes about 100 µs, since it halves the whole sketch.
+- A development build, such as `stet run` makes, has no vectors, and a call takes about 300 ns.
+  JavaScript has none either, and hasn't been timed.
+- The call that begins a period takes about 50 µs, since it halves the whole sketch.
 - The first call can take 0.5 ms, while Linux clears the huge page.
 - With about 2,000 paths at 255, called in a random order, the cache hits only half of the time. A
   call then takes about 30% longer than it did before tuning.
@@ -81,7 +82,7 @@ These cases are slower:
 ## Accuracy
 This checks each estimate of 100 million calls over a million paths, with the default sketch:
 
-    stet build test/full_size.stet -o tmp/full_size && tmp/full_size
+    test/full_size.sh
 
 | Load | Estimates below the tally | Above it | Hot, with a tally under 32 |
 |-|-|-|-|
