@@ -1,9 +1,15 @@
+import sim
+
 const diagonal = Columns { bits: 0xfa50 }
 
 fn block_with(counts: [u8; 4]) -> Block {
   var block = Block.new()
   for row, count in counts { block.counter(row, diagonal.in_row(row)) = count }
   block
+}
+
+test "a block takes 64 bytes in a list, with nothing between it and the next" {
+  expect sim.bytes_allocated(() => { _ = List.filled(100, Block.new()) }) == 6400
 }
 
 test "only the lowest counter is raised" {

@@ -20,6 +20,28 @@ test "a sketch takes 2 MiB unless it's given a size" {
   expect Sketch(block_count: 1).byte_size() == 64
 }
 
+// No claim can see how a value is laid out, so these tests count what the heap is asked for.
+fn heap_bytes(block_count: BlockCount) -> Int {
+  sim.bytes_allocated(() => { _ = Sketch(block_count) })
+}
+
+test "a default sketch really takes 2 MiB, and 8 KiB for its cache" {
+  expect sim.bytes_allocated(() => { _ = Sketch() }) == 2 * 1024 * 1024 + 8 * 1024
+}
+
+test "a sketch takes the memory that it reports, and a cache of at most 8 KiB" {
+  block_count = each(1, 2, 31, 32, 63, 64, 1000, 32_767, 32_768, 32_769, 32_800, 65_536, 200_000)
+  reported = Sketch(block_count).byte_size()
+  extra = heap_bytes(block_count) - reported
+  expect 0 <= extra <= 8 * 1024
+  expect extra <= max(reported / 256, 8)
+}
+
+// An array that was stored in the record itself wouldn't show on the heap, unless it's boxed.
+test "a sketch's own fields take at most 128 bytes" {
+  expect sim.bytes_allocated(() => { _ = Box.of(Sketch(1)) }) - heap_bytes(1) <= 128
+}
+
 test "the default period follows the size" {
   expect Sketch().period == 1_048_576
   expect Sketch(block_count: 10).period == 320
