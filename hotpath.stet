@@ -45,6 +45,13 @@ pub type Sketch {
   claim every key: u64 {
     if @saturated.has(key) { @estimate(key) == 255 }
   }
+  // It takes at most 8 KiB. It's also at most 0.4% of the counters, unless it's a single slot.
+  claim @saturated.byte_size() <= 8192
+  claim @saturated.byte_size() <= max(@byte_size() / 256, 8)
+  // The memory is fixed at creation, whatever methods are added later.
+  claim every method {
+    @blocks.size == old @blocks.size and @saturated.byte_size() == (old @saturated).byte_size()
+  }
 
 // The default period grows with the size, since a small sketch that was seldom halved would fill
 // up, and every path would look busy. At the default size it's 1,048,576 calls.
@@ -69,6 +76,7 @@ pub inline fn Sketch.record(edit self, key: u64) -> u8 {
 
   claim never panics
   claim never allocates
+  claim never frees
   claim terminates
   claim @byte_size() == (old self).byte_size() and @period == old @period
   claim @calls_left == if halves { @period - 1 } else { old @calls_left - 1 }

@@ -14,7 +14,11 @@ pub type Saturated {
   is_empty: Bool,
 } where slots.size >= 1
 
+// The memory that the slots take.
+pub spec fn Saturated.byte_size(self) -> Int { 8 * @slots.size }
+
 pub fn Saturated.new(slot_count: SlotCount) -> Saturated {
+  claim result.byte_size() == 8 * slot_count
   claim every key: u64 { not result.has(key) }
 
   Saturated { slots: List.filled(slot_count, u64(0)), is_empty: true }
