@@ -1,5 +1,6 @@
 import random
 import sim
+import ./checks/plain { PlainSketch }
 
 test "a path's calls are counted, and asking counts nothing" {
   var sketch = Sketch()
@@ -110,50 +111,20 @@ test "regular keys are spread evenly over the blocks and the columns" {
   expect patterns.size > 14_000
 }
 
-// A slow sketch in the spec's words, with an exact tally beside it. It takes nothing from the real
-// one, so it also notices if a key's counters move.
-type Model {
-  block_count: BlockCount,
-  period: Period,
-  calls: Int = 0,
-  counters: Map<Spot, Int> = Map(),
-  tallies: Map<u64, Int> = Map(),
-}
-
-data Spot { block: Int, row: Int, column: Int }
-
-fn Model.spots(self, key: u64) -> List<Spot> {
-  hash = splitmix.mix(key)
-  at = Int(hash.mul_high(u64(@block_count)))
-  List.filled_by(4, row => Spot { block: at, row, column: Int((hash >> (4 * row)) % 16) })
-}
-
-fn Model.estimate(self, key: u64) -> Int {
-  @spots(key).map(spot => @counters.get(spot) else 0).min() else panic("a key has counters")
-}
-
-fn Model.record(edit self, key: u64) {
-  if @calls % @period == 0 {
-    for _, edit counter in @counters { counter /= 2 }
-    for _, edit tally in @tallies { tally /= 2 }
-  }
-
-  @calls += 1
-  @tallies[key] = min((@tallies.get(key) else 0) + 1, 255)
-  lowest = @estimate(key)
-  for spot in @spots(key) {
-    if (@counters.get(spot) else 0) == lowest and lowest < 255 { @counters[spot] = lowest + 1 }
-  }
-}
-
+// Runs the calls through a real sketch, a plain one and an exact tally.
 fn expect_same_as_model(block_count: BlockCount, period: Period, calls: [u64]) {
-  var sketch = Sketch(block_count, period), model = Model { block_count, period }
-  for key in calls {
-    model.record(key)
-    expect sketch.record(key) == model.estimate(key)
+  var sketch = Sketch(block_count, period), model = PlainSketch(block_count, period)
+  var tallies = Map<u64, Int>()
+  for at, key in calls {
+    if at % period == 0 {
+      for _, edit tally in tallies { tally /= 2 }
+    }
+
+    tallies[key] = min((tallies.get(key) else 0) + 1, 255)
+    expect sketch.record(key) == model.record(key)
   }
 
-  for key, tally in model.tallies {
+  for key, tally in tallies {
     expect sketch.estimate(key) == model.estimate(key)
     expect sketch.estimate(key) >= tally
   }
@@ -163,8 +134,7 @@ fn expect_same_as_model(block_count: BlockCount, period: Period, calls: [u64]) {
     line = sketch.blocks.at(at)
     for row in 0..4 {
       for column in 0..16 {
-        expect line.counter(row, column)
-          == (model.counters.get(Spot { block: at, row, column }) else 0)
+        expect line.counter(row, column) == model.counter(at, row, column)
       }
     }
   }
