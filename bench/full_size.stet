@@ -1,9 +1,12 @@
 // Runs a hundred million calls over a million paths through a default sketch, once for each kind of
-// load. It times the sketch, and checks every estimate against an exact tally.
+// load. It times the sketch, and checks every estimate against an exact tally and against the plain
+// sketch's.
 import hotpath { Sketch }
 import random
+import ../checks/plain { PlainSketch }
 
 const path_count = 1_000_000
+const block_count = 32_768
 const period = 1_048_576
 
 // The calls are made up a batch at a time, so that the sketch can be timed alone.
@@ -43,6 +46,7 @@ fn Tallies.record(edit self, path: Int) -> u8 {
 
 type Score {
   time: Duration = 0s,
+  unlike_plain: Int = 0,
   too_low: Int = 0,
   too_high: Int = 0,
   hot: Int = 0,
@@ -51,7 +55,8 @@ type Score {
   far_from_hot: Int = 0,
 }
 
-fn Score.add(edit self, estimate: u8, tally: u8) {
+fn Score.add(edit self, estimate: u8, plain_estimate: u8, tally: u8) {
+  @unlike_plain += Int(estimate != plain_estimate)
   @too_low += Int(estimate < tally)
   @too_high += Int(estimate > tally)
   @hot += Int(tally >= hotpath.hot_estimate)
@@ -59,7 +64,8 @@ fn Score.add(edit self, estimate: u8, tally: u8) {
 }
 
 fn run(load: Load) -> Score {
-  var sketch = Sketch(), tallies = Tallies {}, score = Score {}, rng = random.new(1)
+  var sketch = Sketch(), plain_sketch = PlainSketch(block_count, period), tallies = Tallies {}
+  var score = Score {}, rng = random.new(1)
   var paths = List.filled(batch_size, 0), estimates = List.filled(batch_size, u8(0))
   for batch in 0..batch_count {
     for edit path in paths { path = pick_path(load, batch, edit rng) }
@@ -68,7 +74,9 @@ fn run(load: Load) -> Score {
     for at, path in paths { estimates[at] = sketch.record(key_of(path)) }
     score.time += Clock.monotonic() - start
 
-    for at, path in paths { score.add(estimates[at], tallies.record(path)) }
+    for at, path in paths {
+      score.add(estimates[at], plain_sketch.record(key_of(path)), tallies.record(path))
+    }
   }
 
   score
@@ -80,6 +88,7 @@ fn main() -> u8 {
   for load in Load.all {
     score = run(load)
     Console.print("{load.name}: {calls.with_commas()} calls in {score.time.ms()} ms")
+    Console.print("  unlike the plain sketch's: {score.unlike_plain.with_commas()}")
     Console.print("  below the tally: {score.too_low.with_commas()}")
     Console.print("  above the tally: {score.too_high.with_commas()}")
     Console.print("  hot by the tally: {score.hot.with_commas()}")
@@ -91,7 +100,8 @@ fn main() -> u8 {
       :skewed => calls / 100
     }
 
-    if score.too_low > 0 or score.too_high > too_high_limit or score.far_from_hot > 100 {
+    is_wrong = score.unlike_plain > 0 or score.too_low > 0
+    if is_wrong or score.too_high > too_high_limit or score.far_from_hot > 100 {
       Console.print("  FAILED")
       passed = false
     }
