@@ -13,6 +13,10 @@ const period = 1_048_576
 const batch_count = 1000
 const batch_size = 100_000
 
+// The spec asks for all the calls in seconds. They take one or two, or about 30 with no vectors.
+// This limit is on the pace of the quickest batch, which a busy machine hardly changes.
+const time_limit = 10s
+
 // In an even load all paths are equally likely, which is the worst case for the processor's cache.
 // In a skewed one the nth favourite gets a share of about 1/n, and the favourites change ten times.
 type Load = even | skewed
@@ -46,6 +50,7 @@ fn Tallies.record(edit self, path: Int) -> u8 {
 
 type Score {
   time: Duration = 0s,
+  quickest_batch: Duration = forever,
   unlike_plain: Int = 0,
   too_low: Int = 0,
   too_high: Int = 0,
@@ -72,7 +77,9 @@ fn run(load: Load) -> Score {
 
     start = Clock.monotonic()
     for at, path in paths { estimates[at] = sketch.record(key_of(path)) }
-    score.time += Clock.monotonic() - start
+    spent = Clock.monotonic() - start
+    score.time += spent
+    score.quickest_batch = min(score.quickest_batch, spent)
 
     for at, path in paths {
       score.add(estimates[at], plain_sketch.record(key_of(path)), tallies.record(path))
@@ -103,6 +110,11 @@ fn main() -> u8 {
     is_wrong = score.unlike_plain > 0 or score.too_low > 0
     if is_wrong or score.too_high > too_high_limit or score.far_from_hot > 100 {
       Console.print("  FAILED")
+      passed = false
+    }
+
+    if score.quickest_batch * batch_count > time_limit {
+      Console.print("  FAILED: even the quickest batch took {score.quickest_batch}")
       passed = false
     }
   }
