@@ -9,11 +9,22 @@ import ./block { Block }
 
 const blocks_per_huge_page = 32_768
 const blocks_per_small_page = 64
+const max_spare_blocks = 5
 
 pub type BlockCount = Size where it >= 1
 
 pub type Blocks { pub readonly size: BlockCount, most: List<Block>, rest: List<Block> }
-  where most.size + rest.size == size
+  where size <= most.size + rest.size <= size + max_spare_blocks
+
+// Stet can't ask for aligned memory. Its small runtime puts a list of blocks on cache lines, except
+// at these sizes, which it only aligns to 16 bytes. So they get unused blocks at the end, up to the
+// next size that's aligned. test/cache_lines.sh checks this.
+table spare_blocks(size: BlockCount) -> Size {
+  5..=6   => 7 - size
+  10..=12 => 13 - size
+  17..=21 => 22 - size
+  else    => 0
+}
 
 pub fn Blocks.new(size: BlockCount) -> Blocks {
   claim result.size == size
@@ -22,7 +33,7 @@ pub fn Blocks.new(size: BlockCount) -> Blocks {
   held_back = if size % blocks_per_huge_page == 0 { blocks_per_small_page } else { 0 }
   Blocks {
     size,
-    most: List.filled(size - held_back, Block.new()),
+    most: List.filled(size - held_back + spare_blocks(size), Block.new()),
     rest: List.filled(held_back, Block.new()),
   }
 }

@@ -136,7 +136,8 @@ pub fn Sketch.is_hot(self, key: u64) -> Bool {
   @estimate(key) >= hot_estimate
 }
 
-// Returns the memory that the counters take.
+// Returns the memory that the counters take. The cache adds at most 8 KiB, and aligning a sketch of
+// 5 to 21 blocks at most 320 bytes.
 pub fn Sketch.byte_size(self) -> Int { @blocks.size * block.row_count * block.column_count }
 
 // Where a path's counters are.

@@ -38,6 +38,11 @@ test "a sketch takes the memory that it reports, and a cache of at most 8 KiB" {
   expect extra <= max(reported / 256, 8)
 }
 
+test "a few small sizes also have spare blocks, of at most 320 bytes" {
+  block_count = each(1..32)
+  expect heap_bytes(block_count) <= Sketch(block_count).byte_size() + 8 + 320
+}
+
 // An array that was stored in the record itself wouldn't show on the heap, unless it's boxed.
 test "a sketch's own fields take at most 128 bytes" {
   expect sim.bytes_allocated(() => { _ = Box.of(Sketch(1)) }) - heap_bytes(1) <= 128

@@ -5,7 +5,8 @@ import random
 import ./plain { PlainSketch }
 
 // These lie on both sides of the sizes at which the cache grows, and the blocks are split in two.
-const block_counts: List<BlockCount> = [1, 2, 3, 63, 64, 1000, 32_767, 32_768, 32_769, 65_536]
+// A sketch of 17 has spare blocks.
+const block_counts: List<BlockCount> = [1, 2, 3, 17, 63, 64, 1000, 32_767, 32_768, 32_769, 65_536]
 const periods: List<Period> = [1, 2, 7, 254, 255, 256, 5_000, 100_000, Int.max_value()]
 
 // A halving visits every counter, so a large sketch with a short period gets fewer calls.

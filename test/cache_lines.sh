@@ -1,0 +1,13 @@
+#!/bin/sh
+# Checks that each block lies on one cache line in a built program, with each of Stet's allocators.
+set -e
+if ! command -v valgrind >/dev/null; then
+  echo "valgrind isn't installed" >"${SKIP_FILE:-/dev/stderr}"
+  exit 0
+fi
+
+stet build checks/cache_lines/judge.stet -o tmp/judge
+for probe in small_runtime full_runtime; do
+  stet build checks/cache_lines/$probe.stet -o tmp/$probe
+  valgrind --quiet --tool=lackey --trace-mem=yes tmp/$probe 2>&1 | tmp/judge
+done
