@@ -16,12 +16,20 @@ pub type Column = Int where 0 <= it < column_count
 // The column of a path's counter in each row, as four bits for each, starting from the low end.
 pub data Columns { bits: u16 }
 
-pub inline fn Columns.in_row(self, row: Row) -> Column { Int((@bits >> (4 * row)) & 15) }
+pub inline fn Columns.in_row(self, row: Row) -> Column {
+  claim result == Int(@bits) / [1, 16, 256, 4096][row] % 16
+
+  Int((@bits >> (4 * row)) & 15)
+}
 
 // The rows follow each other in one array, so that two of them can be loaded as one vector.
 pub data Block { counters: [u8; row_count * column_count] }
 
-pub fn Block.new() -> Block { Block { counters: [0; row_count * column_count] } }
+pub fn Block.new() -> Block {
+  claim result.counters.size == 64 and every counter in result.counters { counter == 0 }
+
+  Block { counters: [0; row_count * column_count] }
+}
 
 pub fn Block.counter(self, row: Row, column: Column) -> edit u8 {
   @counters[row * column_count + column]

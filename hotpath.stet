@@ -56,6 +56,8 @@ pub type Sketch {
 // The default period grows with the size, since a small sketch that was seldom halved would fill
 // up, and every path would look busy. At the default size it's 1,048,576 calls.
 pub fn Sketch.new(block_count: BlockCount = default_block_count, period: Period? = none) -> Sketch {
+  claim never panics
+  claim terminates
   claim result.byte_size() == 64 * block_count
   claim result.period == (period else (32 * block_count)) and result.calls_left == result.period
   claim every key: u64 { result.estimate(key) == 0 }
@@ -99,6 +101,19 @@ pub inline fn Sketch.record(edit self, key: u64) -> u8 {
     }
   }
 
+  // That goes for every byte of every block, whether or not some path has it.
+  spec own = locate(key, (old @blocks).size)
+  claim every at in 0..@blocks.size {
+    every byte in 0..64 {
+      earlier = (old @blocks).at(at).counters[byte]
+      cooled = if halves { earlier / 2 } else { earlier }
+      is_own = at == own.block and byte % 16 == own.columns.in_row(byte / 16)
+      is_lowest = cooled == if halves { before / 2 } else { before }
+      is_raised = is_own and is_lowest and cooled < 255
+      @blocks.at(at).counters[byte] == if is_raised { cooled + 1 } else { cooled }
+    }
+  }
+
   if @calls_left == 0 {
     @blocks.halve()
     @saturated.clear()
@@ -120,6 +135,10 @@ pub fn Sketch.estimate(self, key: u64) -> u8 {
   claim never panics
   claim never allocates
   claim terminates
+
+  // It's the lowest of the path's four counters.
+  claim every row in 0..4 { result <= @counter(key, row) }
+  claim any row in 0..4 { result == @counter(key, row) }
 
   place = locate(key, @blocks.size)
   @blocks.at(place.block).lowest(place.columns)
