@@ -53,3 +53,76 @@ pub fn estimate_with_own_counter(
 
   sketch.estimate(key)
 }
+
+// The next three laws are what a machine relies on. They start from any sketch, however crowded.
+
+// A hot path is never missed: it's hot by its 64th call in a period, whatever comes in between.
+pub fn is_hot_within_period(take start: Sketch, calls: [u64], key: u64) -> Bool {
+  proved require calls.size <= if start.calls_left == 0 { start.period } else { start.calls_left }
+
+  claim if calls.count(call => call == key) >= 64 { result }
+
+  var sketch = start
+  for at, call in calls {
+    invariant at == 0 or sketch.calls_left >= calls.size - at
+    invariant at > 0 or identical(sketch, old start)
+    invariant sketch.estimate(key) >= min(calls[..at].count(each => each == key), 255)
+
+    _ = sketch.record(call)
+  }
+
+  sketch.is_hot(key)
+}
+
+// A busy path doesn't flicker. After 128 calls in one period, it's hot all through the next.
+pub fn is_hot_in_next_period(take start: Sketch, busy: [u64], next: [u64], key: u64) -> Bool {
+  proved require busy.size == if start.calls_left == 0 { start.period } else { start.calls_left }
+  proved require next.size <= start.period
+
+  claim if busy.count(call => call == key) >= 128 { result }
+
+  var sketch = start
+  for at, call in busy {
+    invariant at == 0 or sketch.calls_left == busy.size - at
+    invariant at > 0 or identical(sketch, old start)
+    invariant sketch.estimate(key) >= min(busy[..at].count(each => each == key), 255)
+
+    _ = sketch.record(call)
+  }
+
+  spec was_busy = sketch.estimate(key) >= 128
+  for at, call in next {
+    invariant sketch.calls_left == if at == 0 { 0 } else { sketch.period - at }
+    invariant if was_busy {
+      sketch.estimate(key) >= if at == 0 { 128 } else { 64 }
+    }
+
+    _ = sketch.record(call)
+  }
+
+  sketch.is_hot(key)
+}
+
+// An old favourite cools. If no call reaches one of its counters, it's cold from the second
+// halving.
+pub fn is_hot_when_abandoned(take start: Sketch, calls: [u64], key: u64, row: Row) -> Bool {
+  proved require every call in calls { not collide(call, key, row, start.byte_size() / 64) }
+
+  claim if calls.size > (old start).calls_left + (old start).period { not result }
+
+  spec first = start.calls_left
+  spec second = first + start.period
+  var sketch = start
+  for at, call in calls {
+    invariant sketch.byte_size() == (old start).byte_size()
+    invariant if at <= first { sketch.calls_left == first - at }
+    invariant if first < at <= second { sketch.calls_left == second - at }
+    invariant if at > first {
+      sketch.counter(key, row) <= if at > second { 63 } else { 127 }
+    }
+
+    _ = sketch.record(call)
+  }
+
+  sketch.is_hot(key)
+}
