@@ -53,6 +53,12 @@ test "the default period follows the size" {
   expect Sketch(block_count: 10).period == 320
 }
 
+test "a size or a period below 1 is refused" {
+  number = each(Int.min_value(), -1, 0, 1)
+  expect (BlockCount.of(number) is none) == (number < 1)
+  expect (Period.of(number) is none) == (number < 1)
+}
+
 test "the call after a full period halves every path, and is then counted in full" {
   var sketch = Sketch(block_count: 8, period: 12)
   for _ in 0..7 { _ = sketch.record(1) }
@@ -70,6 +76,15 @@ test "paths at the maximum cool at a halving, and stay cooled when another reach
 
   for _ in 0..300 { _ = sketch.record(3) }
   for key in 0..3 { expect sketch.record(u64(key)) == 128 }
+}
+
+// A cache that stayed empty would change no answer, so nothing else would notice.
+test "a path is cached from the call that takes it to the maximum until the next halving" {
+  var sketch = Sketch(block_count: 64, period: 300)
+  for calls in 1..=301 {
+    _ = sketch.record(7)
+    expect sketch.saturated.has(7) == (255 <= calls <= 300)
+  }
 }
 
 test "the shortest period halves at every call, and the longest doesn't overflow" {
