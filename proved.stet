@@ -114,7 +114,6 @@ pub fn is_hot_when_abandoned(take start: Sketch, calls: [u64], key: u64, row: Ro
   spec second = first + start.period
   var sketch = start
   for at, call in calls {
-    invariant sketch.byte_size() == (old start).byte_size()
     invariant if at <= first { sketch.calls_left == first - at }
     invariant if first < at <= second { sketch.calls_left == second - at }
     invariant if at > first {
