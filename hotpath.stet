@@ -55,7 +55,12 @@ pub type Sketch {
 
 // The default period grows with the size, since a small sketch that was seldom halved would fill
 // up, and every path would look busy. At the default size it's 1,048,576 calls.
-pub fn Sketch.new(block_count: BlockCount = default_block_count, period: Period? = none) -> Sketch {
+//
+// If this isn't inlined, the benchmark's loop keeps less in registers and is about 8% slower.
+pub inline fn Sketch.new(
+  block_count: BlockCount = default_block_count,
+  period: Period? = none,
+) -> Sketch {
   claim never panics
   claim terminates
   claim result.byte_size() == 64 * block_count
