@@ -25,7 +25,7 @@ Add it to your program with `stet add PATH/TO/THIS/FOLDER vm/hotpath`, and then:
 | `record(key)` | Counts a call, and returns the path's new estimate, from 1 to `max_estimate`, which is 255. |
 | `estimate(key)` | Returns the estimate, and counts nothing. |
 | `is_hot(key)` | Says whether the estimate is at least `hot_estimate`, which is 64. |
-| `byte_size()` | Returns the memory that the counters take. A cache adds about 0.4%, and at most 8 KiB. |
+| `byte_size()` | Returns the memory that the counters take. A cache adds at most 8 KiB. See Memory, below. |
 | `period`, `calls_left` | Are the calls in a period, and those that are left before the next halving. |
 
 demo/main.stet is a small machine that makes keys from its call sites, and whose hot paths change as
@@ -48,9 +48,17 @@ counters up.
 - The hash has no secret, so someone who chooses keys can make a cold path look hot. They can't make
   an estimate fall below its tally.
 - A sketch has no lock. Give each thread its own.
-- Stet can't ask for aligned memory. On x86-64 Linux its allocator was seen to put each block on one
-  cache line, at sizes from 64 bytes to 64 MB. Elsewhere a block might lie across two, which would
-  only cost time.
+
+## Memory
+Besides `byte_size()`, and whatever the allocator rounds up, a sketch takes:
+- A cache of 8 bytes for each 32 blocks, which is 0.4%. It's at least 8 bytes and at most 8 KiB.
+- At most 128 bytes for its own fields.
+- With 5, 6, 10 to 12 or 17 to 21 blocks, up to 320 bytes of unused blocks. Stet can't ask for
+  aligned memory, and at just those sizes its allocator could put each block across two cache lines.
+
+With that padding, each block lies on one cache line in a Stet program on x86-64 Linux. On another
+system, or in a library that gets its memory from C's `malloc`, a block might lie across two, which
+would only cost time.
 
 ## Speed
 bench/main.stet is a busy machine that makes 500 million calls over a million paths. It tests each
@@ -67,7 +75,8 @@ The program peaks at 2.1 MB. Three things make it fast, and none of them changes
 - `record` is inlined into its caller, and updates a block as two vectors (block.stet).
 - A small cache answers for paths that are already at 255, until the next halving (saturated.stet).
 - On Linux, nearly all of a default sketch can sit in one huge page (blocks.stet). That was seen for
-  a program's first sketch, but not for one made after another was freed.
+  a program's first sketch, but not for one made after another was freed, nor in a program that
+  has Stet's full runtime, as one that waits does.
 
 These cases are slower:
 - **On an x86-64 processor without AVX2, mark the function that calls `record` as `simd fn`.** A call
@@ -92,20 +101,40 @@ This checks each estimate of 100 million calls over a million paths, with the de
 ## What's proved
 These hold for every key, size, period and run of calls, and cover the vector code and the cache. A
 *tally* is the exact count of a path's calls, capped at 255 and halved at the same moments. The first
-two are in proved.stet.
+five are in proved.stet.
 - An estimate is never below the tally, so a path whose tally is 64 or more is hot.
 - An estimate equals the tally, unless each of the path's four counters is shared with some other
   path that has been called.
+- A path is hot by its 64th call in a period, whatever other calls come in between.
+- A path that gets 128 calls in one period is hot all through the next.
+- A path is cold from the second halving on, if it has a counter that no later call reaches.
+- An estimate is the lowest of the path's four counters, which are in one block of 64.
 - A call raises only the lowest of its path's counters, by one, and never past 255. It leaves every
-  other counter as it was, apart from the halving.
+  other counter of every block as it was, apart from the halving.
 - A halving comes once in each period, and makes each counter half of its own value, whatever its
   neighbours hold.
 - The cache is never stale: each path in it has an estimate of 255.
-- The sketch's size never changes. `record`, `estimate` and `is_hot` always finish, and never panic
-  or allocate. Allocation is checked for this package's own native build.
+- The cache has at most 1,024 slots of 8 bytes. The numbers of blocks and of slots never change.
+- Making a sketch, `record`, `estimate` and `is_hot` always finish and never panic. The compiler also
+  checks that the last three never allocate, in this package's own native build.
 
-That the hash spreads keys well, so that collisions are rare, is only tested: on regular keys, and by
-the full-size run above. The tests also compare every counter with a plain, slow sketch.
+The proofs stop here:
+- They're about values in the source. They don't see how those lie in memory, or the machine code.
+- They'd hold for any hash, even one that gave all paths the same counters.
+- The laws about a run of calls take `record` to be the only way to change a sketch, as it is today.
 
+## What's only tested
+| What | How |
+|-|-|
+| A block takes 64 bytes, and a sketch takes what Memory says | The tests count the bytes that the heap is asked for, at sizes from 1 to 200,000 blocks. |
+| A block lies on one cache line | test/cache_lines.sh has valgrind trace the addresses that an optimised program reads, with each of Stet's two runtimes. It tries every size up to 130 blocks and a dozen up to 65,536, new, copied and in reused memory. Without valgrind, it's skipped. |
+| The optimised code gives the answers of a plain, slow sketch (checks/plain.stet) | test/agreement.sh compares each answer of over 50 million calls, at 11 sizes and 9 periods, from an ordinary caller and from a `simd fn`. It also runs the tests optimised, and they compare every counter. test/full_size.sh compares each of its answers too. |
+| The hash spreads keys well, so collisions are rare | The tests try regular keys, and test/full_size.sh limits the estimates that run high. |
+| A hundred million calls take seconds | test/full_size.sh fails if even its quickest batch is too slow to finish in 10 s, as it is with no vectors. |
+
+`stet test --scripts` runs them all. The scripts only check the code for the processor that they run
+on, which so far has had AVX2. Nothing checks the huge page, or the figures under Speed.
+
+## What's checked at run time
 A size or period below 1 is the caller's mistake, and panics where it's passed. `BlockCount.of(n)` and
 `Period.of(n)` check a number from outside. A size that doesn't fit in memory ends the program.
