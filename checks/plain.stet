@@ -1,6 +1,5 @@
 // A slow sketch in the spec's words, with no vectors, no cache and one list of counters. It takes
 // nothing from the real one, so it also notices if a key's counters move. Keep the two apart.
-import arrays
 import splitmix
 
 pub type PlainSketch { block_count: Int, period: Int, calls: Int, counters: List<u8> }
@@ -22,11 +21,15 @@ pub fn PlainSketch.counter(self, block: Int, row: Int, column: Int) -> u8 {
 fn PlainSketch.spots(self, key: u64) -> [Int; 4] {
   hash = splitmix.mix(key)
   block = block_of(key, @block_count)
-  arrays.map([0, 1, 2, 3], row => spot(block, row, Int((hash >> (4 * row)) % 16)))
+  var spots = [0; 4]
+  for row in 0..4 { spots[row] = spot(block, row, Int((hash >> (4 * row)) % 16)) }
+  spots
 }
 
 pub fn PlainSketch.estimate(self, key: u64) -> u8 {
-  arrays.map(@spots(key), at => @counters[at]).min() else panic("a key has counters")
+  var lowest: u8 = 255
+  for at in @spots(key) { lowest = min(lowest, @counters[at]) }
+  lowest
 }
 
 pub fn PlainSketch.record(edit self, key: u64) -> u8 {
