@@ -5,13 +5,14 @@ import ./probe { calls_per_sketch }
 
 const line_size = 64
 
-type Verdict = straddled(Text) | loads_not_found(Text) | unfinished
+type Verdict = straddled(Text) | loads_not_found(Text) | bad_address | unfinished
 
 Verdict is Shown {
   fn text(self) -> Text {
     match self {
       :straddled(sketch) => "a block lies across two cache lines, in {sketch}"
       :loads_not_found(sketch) => "the trace doesn't have four loads a call, in {sketch}"
+      :bad_address => "the trace has an address that isn't in hex"
       :unfinished => "the probe didn't run to its end"
     }
   }
@@ -45,7 +46,7 @@ fn Judge.read_line(edit self, line: [u8]) {
 }
 
 fn address_in(access: [u8]) -> Int {
-  access.cut(',').0.parse_digits(16) else panic("valgrind writes an address in hex")
+  access.cut(',').0.parse_digits(16) else fail Verdict.bad_address
 }
 
 // The counters are the only bytes that are loaded once in each call, by an instruction for each

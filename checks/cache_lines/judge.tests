@@ -25,4 +25,5 @@ test "a trace that doesn't show the counters isn't a pass" {
   expect judge_trace(trace_of(0x4040, row_count: 3) + "finished") fails :loads_not_found(_)
   expect judge_trace(trace_of(0x4040)) fails :unfinished
   expect judge_trace("finished") fails :unfinished
+  expect judge_trace("begin a sketch\nI  ") fails :bad_address
 }
