@@ -127,7 +127,7 @@ The proofs stop here:
 | What | How |
 |-|-|
 | A block takes 64 bytes, and a sketch takes what Memory says | The tests count the bytes that the heap is asked for, at sizes from 1 to 200,000 blocks. |
-| A block lies on one cache line | test/cache_lines.sh has valgrind trace the addresses that an optimised program reads, with each of Stet's two runtimes. It tries every size up to 130 blocks and a dozen up to 65,536, new, copied and in reused memory. Without valgrind, it's skipped. |
+| A block lies on one cache line | test/cache_lines.sh has valgrind trace the addresses that an optimised program reads, with each of Stet's two runtimes. It tries every size up to 130 blocks and 11 more up to 65,536, new, copied and in reused memory. Without valgrind, it's skipped. |
 | The optimised code gives the answers of a plain, slow sketch (checks/plain.stet) | test/agreement.sh compares each answer of over 50 million calls, at 11 sizes and 9 periods, from an ordinary caller and from a `simd fn`. It also runs the tests optimised, and they compare every counter. test/full_size.sh compares each of its answers too. |
 | The hash spreads keys well, so collisions are rare | The tests try regular keys, and test/full_size.sh limits the estimates that run high. |
 | A hundred million calls take seconds | test/full_size.sh fails if even its quickest batch is too slow to finish in 10 s, as it is with no vectors. |
