@@ -102,6 +102,12 @@ test "a path turns hot at its 64th call" {
   }
 }
 
+test "a path that gets every call is hot, even in a sketch of one block" {
+  var sketch = Sketch(block_count: 1)
+  for _ in 0..1000 { _ = sketch.record(7) }
+  expect sketch.is_hot(7)
+}
+
 test "an old favourite is hot through one halving and cold after two, and then is forgotten" {
   var sketch = Sketch(block_count: 8, period: 300)
   for _ in 0..300 { _ = sketch.record(1) }
