@@ -125,3 +125,20 @@ pub fn is_hot_when_abandoned(take start: Sketch, calls: [u64], key: u64, row: Ro
 
   sketch.is_hot(key)
 }
+
+// The laws about turning hot say nothing if a period is too short for their calls. The default one
+// never is: at any size, a path that gets every call turns hot at its 64th, and stays hot.
+pub fn is_hot_when_alone(block_count: BlockCount, key: u64, calls: Size) -> Bool {
+  claim result == (calls >= 64)
+
+  var sketch = Sketch(block_count)
+  for at in 0..calls {
+    invariant if at <= sketch.period { sketch.calls_left == sketch.period - at }
+    invariant sketch.estimate(key) >= min(sketch.period - sketch.calls_left, 255)
+    invariant min(at, 64) <= sketch.estimate(key) <= at
+
+    _ = sketch.record(key)
+  }
+
+  sketch.is_hot(key)
+}
