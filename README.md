@@ -21,7 +21,7 @@ Add it to your program with `stet add PATH/TO/THIS/FOLDER vm/hotpath`, and then:
 | Call | What it does |
 |-|-|
 | `Sketch()` | Makes a sketch of 2 MiB that halves every 1,048,576 calls. |
-| `Sketch(block_count: 1024, period: 50_000)` | Chooses the size, in blocks of 64 bytes, and the calls between halvings. Without a period, it's 32 calls for each block. |
+| `Sketch(block_count: 1024, period: 50_000)` | Chooses the size, in blocks of 64 bytes, and the calls between halvings. Without a period, it's 32 calls for each block, and at least 128. |
 | `record(key)` | Counts a call, and returns the path's new estimate, from 1 to `max_estimate`, which is 255. |
 | `estimate(key)` | Returns the estimate, and counts nothing. |
 | `is_hot(key)` | Says whether the estimate is at least `hot_estimate`, which is 64. |
@@ -101,12 +101,13 @@ This checks each estimate of 100 million calls over a million paths, with the de
 ## What's proved
 These hold for every key, size, period and run of calls, and cover the vector code and the cache. A
 *tally* is the exact count of a path's calls, capped at 255 and halved at the same moments. The first
-five are in proved.stet.
+six are in proved.stet.
 - An estimate is never below the tally, so a path whose tally is 64 or more is hot.
 - An estimate equals the tally, unless each of the path's four counters is shared with some other
   path that has been called.
 - A path is hot by its 64th call in a period, whatever other calls come in between.
 - A path that gets 128 calls in one period is hot all through the next.
+- With the default period, at any size, a path that gets every call is hot from its 64th call on.
 - A path is cold from the second halving on, if it has a counter that no later call reaches.
 - An estimate is the lowest of the path's four counters, which are in one block of 64.
 - A call raises only the lowest of its path's counters, by one, and never past 255. It leaves every

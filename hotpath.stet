@@ -33,6 +33,9 @@ const max_slot_count = 1024
 // The number of calls from one halving to the next.
 pub type Period = Int where it >= 1
 
+// This is long enough for a path to turn hot, and still be hot after the halving.
+const min_default_period = 2 * Int(hot_estimate)
+
 pub type Sketch {
   blocks: Blocks,
   saturated: Saturated,
@@ -64,10 +67,11 @@ pub inline fn Sketch.new(
   claim never panics
   claim terminates
   claim result.byte_size() == 64 * block_count
-  claim result.period == (period else (32 * block_count)) and result.calls_left == result.period
+  claim result.period == (period else max(32 * block_count, 128))
+  claim result.calls_left == result.period
   claim every key: u64 { result.estimate(key) == 0 }
 
-  calls = period else (32 * block_count)
+  calls = period else max(32 * block_count, min_default_period)
   Sketch {
     blocks: Blocks(block_count),
     saturated: Saturated((block_count / blocks_per_slot).clamp(1, max_slot_count)),

@@ -48,9 +48,10 @@ test "a sketch's own fields take at most 128 bytes" {
   expect sim.bytes_allocated(() => { _ = Box.of(Sketch(1)) }) - heap_bytes(1) <= 128
 }
 
-test "the default period follows the size" {
+test "the default period follows the size, down to 128 calls" {
   expect Sketch().period == 1_048_576
   expect Sketch(block_count: 10).period == 320
+  expect Sketch(block_count: each(1..=4)).period == 128
 }
 
 test "a size or a period below 1 is refused" {
