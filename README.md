@@ -1,7 +1,7 @@
 # hotpath
 Tells a virtual machine which call paths are hot right now, without a table of the paths that it has
 seen. Hand it a path's key on every call, and it returns an estimate of that path's recent calls. It
-takes 2 MiB, fixed at creation, and 7 to 10 ns a call.
+takes 2 MiB, fixed at creation, and 10 to 15 ns a call.
 
 Add it to your program with `stet add PATH/TO/THIS/FOLDER vm/hotpath`, and then:
 
@@ -66,10 +66,10 @@ answer for hot, and after every 50 calls asks about one more path.
 
     stet build bench/main.stet -o tmp/bench && tmp/bench skewed && tmp/bench even
 
-| Load | Time on one core of a shared 2 GHz Xeon | Before tuning |
+| Load | Time on one core of a shared 2.1 GHz Xeon, median of five | Before tuning |
 |-|-|-|
-| A few favourites, which change and come in bursts | 4.8 s | 8.1 s |
-| All paths equally likely | 3.6 s | 6.7 s |
+| A few favourites, which change and come in bursts | 5.5 s | 8.7 s |
+| All paths equally likely | 7.4 s | 9.2 s |
 
 The program peaks at 2.1 MB. Three things make it fast, and none of them changes an answer:
 - `record` is inlined into its caller, and updates a block as two vectors (block.stet).
@@ -79,10 +79,9 @@ The program peaks at 2.1 MB. Three things make it fast, and none of them changes
   has Stet's full runtime, as one that waits does.
 
 These cases are slower:
-- **On an x86-64 processor without AVX2, mark the function that calls `record` as `simd fn`.** A call
-  then takes about 14 ns. Otherwise the compiler doesn't use vectors there, and it takes about 350.
-- A development build, such as `stet run` makes, has no vectors, and a call takes about 300 ns.
-  JavaScript has none either, and hasn't been timed.
+- In the code for an x86-64 processor without AVX2, a call takes 15 to 30 ns, and in Wasm 20 to 40.
+- A development build, such as `stet run` makes, has no vectors, and a call takes about 500 ns.
+- **JavaScript has none either, and a call takes about 2,000 ns.** Build for Wasm instead.
 - The call that begins a period takes about 50 µs, since it halves the whole sketch.
 - The first call can take 0.5 ms, while Linux clears the huge page.
 - With about 2,000 paths at 255, called in a random order, the cache hits only half of the time. A
@@ -131,7 +130,8 @@ The proofs stop here:
 | A block lies on one cache line | test/cache_lines.sh has valgrind trace the addresses that an optimised program reads, with each of Stet's two runtimes. It tries every size up to 130 blocks and 11 more up to 65,536, new, copied and in reused memory. Without valgrind, it's skipped. |
 | The optimised code gives the answers of a plain, slow sketch (checks/plain.stet) | test/agreement.sh compares each answer of over 50 million calls, at 11 sizes and 9 periods, from an ordinary caller and from a `simd fn`. It also runs the tests optimised, and they compare every counter. test/full_size.sh compares each of its answers too. |
 | The hash spreads keys well, so collisions are rare | The tests try regular keys, and test/full_size.sh limits the estimates that run high. |
-| A hundred million calls take seconds | test/full_size.sh fails if even its quickest batch is too slow to finish in 10 s, as it is with no vectors. |
+| A hundred million calls take seconds | test/full_size.sh fails if even its quickest batch is too slow to finish in 10 s, as it is with no vectors. It tries a plain build and a `--min` one. |
+| No kind of call grows much slower | test/instructions.sh allows 200 instructions a call, in both of those builds. They take 30 to 85, or about 125 without AVX2. Without valgrind, it's skipped. |
 
 `stet test --scripts` runs them all. The scripts only check the code for the processor that they run
 on, which so far has had AVX2. Nothing checks the huge page, or the figures under Speed.

@@ -79,9 +79,11 @@ inline fn lanes_of(byte: u8) -> Lanes {
 // lowest.
 //
 // Each loop is a few vector instructions, and there's no branch. Few instructions wait for the
-// block to come from memory, so the processor can get on with the next calls meanwhile. This isn't
-// a `simd fn`, which would cost a call. The compiler builds the caller for AVX2 instead.
-pub inline fn Block.raise(edit self, columns: Columns) -> u8 {
+// block to come from memory, so the processor can get on with the next calls meanwhile.
+//
+// Don't make this `inline` to save the call. It would then only have vectors if its caller did, and
+// be 30 times slower in a `--min` build or on a processor without AVX2.
+pub simd fn Block.raise(edit self, columns: Columns) -> u8 {
   spec lowest = (old self).lowest(columns)
 
   claim result == min(lowest + 1, 255) and result == @lowest(columns)

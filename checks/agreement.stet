@@ -1,5 +1,5 @@
 // Compares each of a sketch's answers with the plain sketch's, at many sizes and periods. It's for
-// an optimised build, where `record` is vector code that's inlined into its caller.
+// an optimised build, where `record` is inlined into its caller, and uses vector code.
 import hotpath { BlockCount, Period, Sketch }
 import random
 import ./plain { PlainSketch }
