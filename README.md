@@ -122,6 +122,8 @@ The proofs stop here:
 - They're about values in the source. They don't see how those lie in memory, or the machine code.
 - They'd hold for any hash, even one that gave all paths the same counters.
 - The laws about a run of calls take `record` to be the only way to change a sketch, as it is today.
+  A new method that lowered an estimate or ended a period early would be refused, but not one that
+  only raised estimates too far.
 
 ## What's only tested
 | What | How |

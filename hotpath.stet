@@ -55,6 +55,15 @@ pub type Sketch {
   claim every method {
     @blocks.size == old @blocks.size and @saturated.byte_size() == (old @saturated).byte_size()
   }
+  // Nor can a new method make a hot path be missed, by cooling it or by ending a period early.
+  claim every method {
+    halves = old @calls_left == 0
+    is_one_call = @calls_left == if halves { @period - 1 } else { old @calls_left - 1 }
+    @period == old @period and is_one_call and every key: u64 {
+      earlier = (old self).estimate(key)
+      @estimate(key) >= if halves { earlier / 2 } else { earlier }
+    }
+  }
 
 // The default period grows with the size, since a small sketch that was seldom halved would fill
 // up, and every path would look busy. At the default size it's 1,048,576 calls.
