@@ -44,6 +44,8 @@ A path that's no longer called is cold after two halvings, unless other paths ke
 counters up.
 
 - A longer period finds rarer paths, but notices a change later, and crowds the counters more.
+- **With a period of 32 or less, no path is ever hot,** since an estimate stays under twice the period.
+  Below 128, even a path that gets every call can turn cold again at a halving.
 - Paths that reach 255 can't be ranked against each other.
 - The hash has no secret, so someone who chooses keys can make a cold path look hot. They can't make
   an estimate fall below its tally.
@@ -76,7 +78,7 @@ The program peaks at 2.1 MB. Three things make it fast, and none of them changes
 - A small cache answers for paths that are already at 255, until the next halving (saturated.stet).
 - On Linux, nearly all of a default sketch can sit in one huge page (blocks.stet). That was seen for
   a program's first sketch, but not for one made after another was freed, nor in a program that
-  has Stet's full runtime, as one that waits does.
+  has Stet's full runtime, as one that waits does. Calls took 15 to 35% longer in such a program.
 
 These cases are slower:
 - In the code for an x86-64 processor without AVX2, a call takes 15 to 30 ns, and in Wasm 20 to 40.
@@ -85,7 +87,7 @@ These cases are slower:
 - The call that begins a period takes about 50 µs, since it halves the whole sketch.
 - The first call can take 0.5 ms, while Linux clears the huge page.
 - With about 2,000 paths at 255, called in a random order, the cache hits only half of the time. A
-  call then takes about 30% longer than it did before tuning.
+  call is then no faster than it was before tuning.
 
 ## Accuracy
 This checks each estimate of 100 million calls over a million paths, with the default sketch:
@@ -136,8 +138,12 @@ The proofs stop here:
 | No kind of call grows much slower | test/instructions.sh allows 200 instructions a call, in both of those builds. They take 30 to 85, or about 125 without AVX2. Without valgrind, it's skipped. |
 
 `stet test --scripts` runs them all. The scripts only check the code for the processor that they run
-on, which so far has had AVX2. Nothing checks the huge page, or the figures under Speed.
+on, which so far has had AVX2. checks/agreement.stet has also passed by hand on the code for a
+processor without AVX2, in Wasm and, with 2 million calls, in JavaScript. The code for arm64 builds,
+but has never been run. Nothing checks the huge page, or the times under Speed.
 
 ## What's checked at run time
 A size or period below 1 is the caller's mistake, and panics where it's passed. `BlockCount.of(n)` and
-`Period.of(n)` check a number from outside. A size that doesn't fit in memory ends the program.
+`Period.of(n)` check a number from outside. A size that doesn't fit in memory ends the program,
+and not always at creation: Linux only supplies a page when it's first used, which for most pages of
+a huge sketch is the first halving.

@@ -109,6 +109,13 @@ test "a path that gets every call is hot, even in a sketch of one block" {
   expect sketch.is_hot(7)
 }
 
+test "a chosen period is kept, even if it's too short for any path to turn hot" {
+  period = each(1, 32, 33)
+  var sketch = Sketch(8, period), highest: u8 = 0
+  for _ in 0..1000 { highest = max(highest, sketch.record(7)) }
+  expect highest == 2 * period - 1
+}
+
 test "an old favourite is hot through one halving and cold after two, and then is forgotten" {
   var sketch = Sketch(block_count: 8, period: 300)
   for _ in 0..300 { _ = sketch.record(1) }

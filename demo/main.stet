@@ -4,7 +4,8 @@ import hotpath { Sketch }
 import splitmix
 
 // A path's key is made from its caller's key and the call site, so a machine can keep one in each
-// stack frame. Mixing at each step makes the order of the calls matter.
+// stack frame. Mixing at each step makes the order of the calls matter. Sites are numbered from 1,
+// since 0 mixes to 0, and a first site of 0 would leave no mark on the key.
 fn callee_key(caller: u64, call_site: u64) -> u64 { splitmix.mix(caller +% call_site) }
 
 table Site | id: u64 {
