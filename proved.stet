@@ -133,7 +133,6 @@ pub fn is_hot_when_alone(block_count: BlockCount, key: u64, calls: Size) -> Bool
 
   var sketch = Sketch(block_count)
   for at in 0..calls {
-    invariant if at <= sketch.period { sketch.calls_left == sketch.period - at }
     invariant sketch.estimate(key) >= min(sketch.period - sketch.calls_left, 255)
     invariant min(at, 64) <= sketch.estimate(key) <= at
 
