@@ -8,10 +8,10 @@
   that a call returns is still the path's estimate afterward, and is never 0.
 - **Must a block start on a cache line, or only be the size of one?** It starts on one wherever
   Stet's allocator allows, even though a few small sizes then need unused blocks.
-- **Must every build take only seconds for a hundred million calls?** Every optimised native or Wasm
-  build does, which costs 12 to 19% with AVX2 (see `Block.raise`). A development build takes about
-  50 s, and JavaScript about 200. A plain loop in place of the vectors would make those 5 and 40,
-  and be up to 10% slower with AVX2.
+- **Must every build take only seconds for a hundred million calls?** Each optimised build for
+  x86-64 or Wasm does, which costs 12 to 19% with AVX2 (see `Block.raise`). A development build
+  takes about 50 s, and JavaScript about 200. A plain loop in place of the vectors would make those
+  5 and 40, and be up to 10% slower with AVX2.
 - **Should a period of 32 or less be refused?** No path can then be hot. It's accepted, since the
   estimates are still right. The default period is never that short.
 - **Can the program that the machine runs choose its keys?** That's assumed to be harmless. With four

@@ -44,8 +44,8 @@ A path that's no longer called is cold after two halvings, unless other paths ke
 counters up.
 
 - A longer period finds rarer paths, but notices a change later, and crowds the counters more.
-- **With a period of 32 or less, no path is ever hot,** since an estimate stays under twice the period.
-  Below 128, even a path that gets every call can turn cold again at a halving.
+- **With a period of 32 or less, no path is ever hot,** since an estimate stays under twice the
+  period. Below 128, even a path that gets every call can turn cold again at a halving.
 - Paths that reach 255 can't be ranked against each other.
 - The hash has no secret, so someone who chooses keys can make a cold path look hot. They can't make
   an estimate fall below its tally.
