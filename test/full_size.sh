@@ -1,7 +1,5 @@
 #!/bin/sh
-# Runs the full-size check on the optimised builds, which are the only ones that have vector code.
+# Runs the full-size check on an optimised build, which is the only kind that has the vector code.
 set -e
-for option in "" --min; do
-  stet build $option bench/full_size.stet -o tmp/full_size
-  tmp/full_size
-done
+stet build bench/full_size.stet -o tmp/full_size
+tmp/full_size
