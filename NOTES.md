@@ -1,22 +1,7 @@
 # Notes
 
 ## Open questions about the spec
-- **Is "recent" measured in calls or in time?** In calls. The package reads no clock, so a machine
-  that sits idle finds the same paths hot when it wakes.
-- **Does a halving come before or after the call that it falls on?** Before. Once a period's calls
-  have been recorded, the next call halves everything and is then counted in full. So the estimate
-  that a call returns is still the path's estimate afterward, and is never 0.
-- **Must a block start on a cache line, or only be the size of one?** It starts on one wherever
-  Stet's allocator allows, even though a few small sizes then need unused blocks.
-- **Must every build take only seconds for a hundred million calls?** Each optimised build for
-  x86-64 or Wasm does, which costs 12 to 19% with AVX2 (see `Block.raise`). A development build
-  takes about 50 s, and JavaScript about 200. A plain loop in place of the vectors would make those
-  5 and 40, and be up to 10% slower with AVX2.
-- **Should a period of 32 or less be refused?** No path can then be hot. It's accepted, since the
-  estimates are still right. The default period is never that short.
-- **Can the program that the machine runs choose its keys?** That's assumed to be harmless. With four
-  chosen keys and 256 calls, it can make any cold path look hot. A secret seed would hinder that, but
-  runs would no longer repeat.
+None.
 
 ## Rules that must always hold
 1. A path's estimate is never below an exact tally of its calls that is capped and halved in the
@@ -32,4 +17,27 @@
    at most 8 KiB.
 8. An optimised build gives the same answers as a plain sketch with the same hash.
 9. With the default period, at any size, a path that gets every call turns hot and stays hot.
-10. In an optimised build, a call is fast without any help from its caller.
+10. In an optimised build, a call is fast without any help from its caller. A development build and
+    JavaScript needn't meet the spec's time, so the vector code stays.
+11. A busy path is never overlooked. A listed path's score is at least its number of calls since the
+    last halving, and never wraps. If a path has had 64 or more such calls and isn't listed, the
+    shortlist is full, and every score in it is at least that path's number of calls.
+12. A path is listed at most once, and is taken at most once in each stay, and only while it's hot.
+13. A shortlist never changes an estimate, or when a halving comes.
+14. A shortlist's memory is fixed at creation, at no more than 64 bytes a place and a few hundred
+    more. Recording and taking never allocate.
+15. A hundred million calls over a million paths, with a take after every 50, take seconds, with 64
+    places or 65,536. A sketch with no shortlist pays nothing for it, in time or in memory.
+
+## Other rules
+- "Recent" is counted in calls. The package reads no clock, so a machine that sits idle finds the
+  same paths hot when it wakes.
+- A shortlist has 1 to 65,536 places. Any other number is refused as a bad size is.
+- Listed paths rank by score, highest first, and then by key, smallest first.
+- A call raises a listed path's score by one. An unlisted hot path joins in a free place, with its
+  estimate as its score. With no free place, it replaces the last-ranked path if its estimate is
+  above that score or is 255, and scores the higher of its estimate and that score plus one.
+- At a halving, a listed path's halved estimate decides, before the call is counted. From 64 its
+  score is halved, from 32 to 63 its score becomes that estimate, and below 32 it leaves.
+- A take gives the first path in rank order that scores 64 or more and hasn't been taken since it
+  joined. Neither taking nor asking counts as a call.
