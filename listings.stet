@@ -1,0 +1,114 @@
+// The paths on a shortlist, in a hash table whose memory is fixed at creation.
+//
+// They fill the places from 0 up, with no gaps. The paths that share a bucket are chained from the
+// highest place down, so a walk along a chain always ends.
+
+import splitmix
+
+pub const max_place_count = 65_536
+
+pub type PlaceCount = Int where 1 <= it <= max_place_count
+
+pub data Listing { key: u64, score: u64, is_taken: Bool }
+
+// One more than a place, or 0 at the end of a chain.
+type Link = u32
+
+// These are a listing's fields and not a Listing, so that the link can use its padding.
+type Slot { key: u64, score: u64, is_taken: Bool, link: Link }
+
+pub type Listings { pub readonly size: Size, slots: List<Slot>, heads: List<Link> }
+  where 1 <= slots.size <= max_place_count and size <= slots.size and heads.size == slots.size
+
+pub fn Listings.new(place_count: PlaceCount) -> Listings {
+  Listings {
+    size: 0,
+    slots: List.filled(place_count, Slot { key: 0, score: 0, is_taken: false, link: 0 }),
+    heads: List.filled(place_count, 0),
+  }
+}
+
+pub fn Listings.place_count(self) -> PlaceCount { @slots.size }
+
+pub inline fn Listings.at(self, place: Size) -> Listing {
+  slot = @slots[place]
+  Listing { key: slot.key, score: slot.score, is_taken: slot.is_taken }
+}
+
+// Returns a path's place, if it's listed.
+pub inline fn Listings.find(self, key: u64) -> Size? {
+  var link = @heads[bucket_of(key, @heads.size)]
+  while link != 0 {
+    if @slots[link - 1].key == key { return link - 1 }
+    link = @slots[link - 1].link
+  }
+
+  none
+}
+
+pub inline fn Listings.set_score(edit self, place: Size, score: u64) { @slots[place].score = score }
+
+pub fn Listings.mark_taken(edit self, place: Size) { @slots[place].is_taken = true }
+
+// Lists a new path in the first free place.
+pub fn Listings.push(edit self, listing: Listing) {
+  edit head = @heads[bucket_of(listing.key, @heads.size)]
+  @slots[@size] = slot_for(listing, head)
+  @size += 1
+  head = u32(@size)
+}
+
+// Gives a path's place to a new path.
+pub fn Listings.replace(edit self, place: Size, listing: Listing) {
+  old_bucket = bucket_of(@slots[place].key, @heads.size)
+  new_bucket = bucket_of(listing.key, @heads.size)
+  old_above = @nearest_above(place, old_bucket)
+  new_above = @nearest_above(place, new_bucket)
+
+  below = @slots[place].link
+  if old_above is some(above) { @slots[above].link = below } else { @heads[old_bucket] = below }
+
+  link = if new_above is some(above) {
+    replace(edit @slots[above].link, u32(place + 1))
+  } else {
+    replace(edit @heads[new_bucket], u32(place + 1))
+  }
+
+  @slots[place] = slot_for(listing, link)
+}
+
+// Gives each path a new score, and drops those that get none. The rest close up. The work depends
+// on how many paths are listed, so that unused places cost nothing.
+pub fn Listings.rescore(edit self, new_score: pure fn(Listing) -> u64?) {
+  count = @size
+  for place in 0..count { @heads[bucket_of(@slots[place].key, @heads.size)] = 0 }
+
+  @size = 0
+  for place in 0..count {
+    listing = @at(place)
+    if new_score(listing) is some(score) { @push(Listing { ..listing, score }) }
+  }
+}
+
+// Returns the lowest place in a bucket's chain that's higher than `place`.
+inline fn Listings.nearest_above(self, place: Size, bucket: Size) -> Size? {
+  var above: Size? = none, link = @heads[bucket]
+  while link > place + 1 {
+    above = link - 1
+    link = @slots[link - 1].link
+  }
+
+  above
+}
+
+fn slot_for(listing: Listing, link: Link) -> Slot {
+  Slot { key: listing.key, score: listing.score, is_taken: listing.is_taken, link }
+}
+
+// This uses the middle of the hash. The sketch uses both ends, so paths that are hot because they
+// share counters would otherwise share a bucket too.
+inline fn bucket_of(key: u64, bucket_count: PlaceCount) -> Size {
+  claim result < bucket_count
+
+  Int((splitmix.mix(key) <<% 24).mul_high(u64(bucket_count)))
+}
