@@ -11,6 +11,9 @@ must not panic
 import splitmix
 import ./block { Columns, Row }
 import ./blocks { Blocks }
+import ./listings
+import ./ranked
+import ./ranking
 import ./saturated { Saturated }
 
 // An estimate stops here.
@@ -35,6 +38,15 @@ pub type Period = Int where it >= 1
 
 // This is long enough for a path to turn hot, and still be hot after the halving.
 const min_default_period = 2 * Int(hot_estimate)
+
+// A sketch that also keeps a shortlist of its hottest paths.
+pub type RankedSketch = ranked.RankedSketch
+
+// A shortlist's size, from 1 to 65,536.
+pub type PlaceCount = listings.PlaceCount
+
+// A listed path's key and score.
+pub type ScoredPath = ranking.ScoredPath
 
 pub type Sketch {
   blocks: Blocks,

@@ -4,9 +4,13 @@
 // the two winners among its own path and all those below it, so place 0 has the answers. No path
 // ever has to move, and a change only climbs for as long as it alters a winner.
 
-import ./listings { Listings, PlaceCount }
+import ./listings { Listing, Listings, PlaceCount }
 
 pub data ScoredPath { key: u64, score: u64 }
+
+pub inline fn scored(listing: Listing) -> ScoredPath {
+  ScoredPath { key: listing.key, score: listing.score }
+}
 
 // Paths rank by score, highest first, and then by key, smallest first.
 pub inline fn ranks_before(path: ScoredPath, other: ScoredPath) -> Bool {
@@ -57,7 +61,7 @@ pub fn Ranking.rebuild(edit self, listings: Listings) {
 // Works out a place's winners from its own path and its children's winners.
 inline fn winners_at(place: Size, listings: Listings, winners: [Winners]) -> Winners {
   listing = listings.at(place)
-  path = ScoredPath { key: listing.key, score: listing.score }
+  path = scored(listing)
   var best = Winners { last: path, first_untaken: if listing.is_taken { nobody } else { path } }
   if 2 * place + 1 < listings.size { best = best.against(winners[2 * place + 1]) }
   if 2 * place + 2 < listings.size { best = best.against(winners[2 * place + 2]) }

@@ -1,5 +1,4 @@
 import sim
-import ./listings { Listing }
 
 test "a higher score ranks first, and then a smaller key" {
   top = u64.max_value()

@@ -1,0 +1,130 @@
+import sim
+
+fn RankedSketch.call(edit self, key: u64, times: Int) {
+  for _ in 0..times { _ = @record(key) }
+}
+
+// The first few paths, as pairs of a key and a score.
+fn RankedSketch.pairs(self, count: Int = 10) -> List<(u64, u64)> {
+  @hottest(count).map(path => (path.key, path.score))
+}
+
+test "scores go past 255, and rank paths whose estimates can't" {
+  var paths = RankedSketch(places: 4, block_count: 1024, period: 100_000)
+  paths.call(5, times: 300)
+  paths.call(2, times: 1000)
+  paths.call(3, times: 300)
+  paths.call(4, times: 63)
+  expect paths.pairs(10) == [(2, 1000), (3, 300), (5, 300)]
+  expect paths.hottest(10).all(path => paths.estimate(path.key) == 255)
+  expect paths.pairs(2) == [(2, 1000), (3, 300)]
+  expect paths.pairs(0) == []
+  expect paths.pairs(Int.max_value()) == paths.pairs(10)
+
+  expect paths.score(4) is none
+  paths.call(4, times: 1)
+  expect paths.score(4) == 64
+
+  paths.call(2, times: 10)
+  expect paths.score(2) == 1010
+}
+
+test "a hot path replaces the last-ranked one only once its estimate is above that score" {
+  var paths = RankedSketch(places: 2, block_count: 1024, period: 100_000)
+  paths.call(1, times: 100)
+  paths.call(2, times: 100)
+
+  paths.call(3, times: 100)
+  expect paths.is_hot(3) and paths.score(3) is none
+  paths.call(3, times: 1)
+  expect paths.pairs() == [(3, 101), (1, 100)]
+
+  paths.call(2, times: 1)
+  expect paths.pairs() == [(2, 101), (3, 101)]
+}
+
+test "a path at 255 always gets a place, and scores more than the one that it replaces" {
+  var paths = RankedSketch(places: 1, block_count: 1024, period: 100_000)
+  paths.call(1, times: 1000)
+  paths.call(2, times: 254)
+  expect paths.pairs() == [(1, 1000)]
+  paths.call(2, times: 1)
+  expect paths.pairs() == [(2, 1001)]
+  paths.call(1, times: 1)
+  expect paths.pairs() == [(1, 1002)]
+}
+
+test "a halving comes with the next call, and not with a question" {
+  var paths = RankedSketch(places: 4, block_count: 1024, period: 1000)
+  paths.call(1, times: 701)
+  paths.call(2, times: 128)
+  paths.call(3, times: 127)
+  paths.call(4, times: 44)
+  for _ in 0..2 { expect paths.pairs() == [(1, 701), (2, 128), (3, 127)] }
+
+  paths.call(4, times: 1)
+  expect paths.pairs() == [(1, 350), (2, 64), (3, 63)]
+}
+
+test "an old favourite's score halves, then falls to its estimate, and then it leaves" {
+  var paths = RankedSketch(places: 4, block_count: 1024, period: 1000)
+  paths.call(1, times: 1000)
+
+  paths.call(2, times: 1)
+  expect paths.score(1) == 500
+  paths.call(2, times: 1000)
+  expect paths.score(1) == 63
+  paths.call(2, times: 1000)
+  expect paths.score(1) is none and paths.estimate(1) == 31
+
+  paths.call(1, times: 33)
+  expect paths.pairs() == [(2, 751), (1, 64)]
+}
+
+// Calls other paths, once each, until the next call would bring a halving.
+fn RankedSketch.finish_period(edit self) {
+  while @sketch.calls_left > 0 { _ = @record(1000 + u64(@sketch.calls_left)) }
+}
+
+test "a path that's halved to 63 scores 63, though the call that halves it makes it hot" {
+  var paths = RankedSketch(places: 1, block_count: 1024, period: 1000)
+  paths.call(1, times: 1000)
+  paths.call(2, times: 1)
+  paths.finish_period()
+  expect paths.score(1) == 500 and paths.estimate(1) == 127
+  expect paths.record(1) == 64 and paths.score(1) == 64
+}
+
+test "a path that's halved to 31 leaves, though the call that halves it takes it to 32" {
+  calls = each(126, 128)
+  var paths = RankedSketch(places: 1, block_count: 1024, period: 1000)
+  paths.call(1, times: calls)
+  paths.finish_period()
+  paths.call(2, times: 1)
+  paths.finish_period()
+  expect paths.record(1) == calls / 4 + 1
+  expect paths.score(1) == if calls == 126 { none } else { 33 }
+}
+
+test "a shortlist has 1 to 65,536 places" {
+  number = each(Int.min_value(), -1, 0, 1, 65_536, 65_537, Int.max_value())
+  expect (PlaceCount.of(number) is none) == (number is not 1 | 65_536)
+}
+
+test "the largest shortlist starts empty, and lists the smallest key and the largest" {
+  var paths = RankedSketch(places: 65_536, block_count: 1024, period: 100_000)
+  expect paths.pairs() == [] and paths.score(0) is none
+
+  paths.call(18_446_744_073_709_551_615, times: 64)
+  paths.call(0, times: 64)
+  expect paths.pairs() == [(0, 64), (18_446_744_073_709_551_615, 64)]
+}
+
+test "a shortlist takes the memory that it reports, which is at most 64 bytes a place" {
+  places = each(1, 2, 3, 64, 1000, 32_769, 65_536)
+  without = sim.bytes_allocated(() => { _ = Box.of(Sketch(1)) })
+  extra = sim.bytes_allocated(() => { _ = Box.of(RankedSketch(places, 1)) }) - without
+  reported = RankedSketch(places, 1).byte_size() - Sketch(1).byte_size()
+  expect reported <= 64 * places
+  expect reported <= extra <= reported + 128
+}
