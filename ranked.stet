@@ -31,6 +31,10 @@ pub inline fn RankedSketch.record(edit self, key: u64) -> u8 {
   estimate
 }
 
+// Returns the next path to optimise, if there is one. That's the first in rank order that scores 64
+// or more and hasn't been taken since it joined. It stays listed, and this doesn't count as a call.
+pub fn RankedSketch.take_next(edit self) -> u64? { @shortlist.take_next() }
+
 // Returns the first `count` listed paths in rank order, or all of them if there are fewer. It sorts
 // a copy of the whole list, so it's for an occasional report.
 pub fn RankedSketch.hottest(self, count: Int) -> List<ScoredPath> {

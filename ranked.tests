@@ -9,6 +9,10 @@ fn RankedSketch.pairs(self, count: Int = 10) -> List<(u64, u64)> {
   @hottest(count).map(path => (path.key, path.score))
 }
 
+fn RankedSketch.takes(edit self, times: Size) -> List<u64?> {
+  List.filled_by(times, _ => @take_next())
+}
+
 test "scores go past 255, and rank paths whose estimates can't" {
   var paths = RankedSketch(places: 4, block_count: 1024, period: 100_000)
   paths.call(5, times: 300)
@@ -24,23 +28,27 @@ test "scores go past 255, and rank paths whose estimates can't" {
   expect paths.score(4) is none
   paths.call(4, times: 1)
   expect paths.score(4) == 64
+  expect paths.takes(5) == [2, 3, 5, 4, none]
 
   paths.call(2, times: 10)
-  expect paths.score(2) == 1010
+  expect paths.score(2) == 1010 and paths.take_next() is none
 }
 
 test "a hot path replaces the last-ranked one only once its estimate is above that score" {
   var paths = RankedSketch(places: 2, block_count: 1024, period: 100_000)
   paths.call(1, times: 100)
   paths.call(2, times: 100)
+  expect paths.takes(2) == [1, 2]
 
   paths.call(3, times: 100)
   expect paths.is_hot(3) and paths.score(3) is none
   paths.call(3, times: 1)
   expect paths.pairs() == [(3, 101), (1, 100)]
+  expect paths.take_next() == 3
 
   paths.call(2, times: 1)
   expect paths.pairs() == [(2, 101), (3, 101)]
+  expect paths.takes(2) == [2, none]
 }
 
 test "a path at 255 always gets a place, and scores more than the one that it replaces" {
@@ -64,11 +72,15 @@ test "a halving comes with the next call, and not with a question" {
 
   paths.call(4, times: 1)
   expect paths.pairs() == [(1, 350), (2, 64), (3, 63)]
+  expect paths.takes(3) == [1, 2, none]
+  paths.call(3, times: 1)
+  expect paths.take_next() == 3
 }
 
 test "an old favourite's score halves, then falls to its estimate, and then it leaves" {
   var paths = RankedSketch(places: 4, block_count: 1024, period: 1000)
   paths.call(1, times: 1000)
+  expect paths.take_next() == 1
 
   paths.call(2, times: 1)
   expect paths.score(1) == 500
@@ -79,6 +91,26 @@ test "an old favourite's score halves, then falls to its estimate, and then it l
 
   paths.call(1, times: 33)
   expect paths.pairs() == [(2, 751), (1, 64)]
+  expect paths.takes(3) == [2, 1, none]
+}
+
+test "a path that hovers around hot is taken only once" {
+  var paths = RankedSketch(places: 4, block_count: 1024, period: 100), taken = List<(u64, Int)>()
+  for at in 0..1000 {
+    _ = paths.record(if at % 100 < 40 { 1 } else { 2 })
+    if paths.take_next() is some(key) { taken.push((key, at + 1)) }
+    if at % 100 == 0 { expect not paths.is_hot(1) and not paths.is_hot(2) }
+  }
+
+  expect taken == [(2, 174), (1, 234)]
+  expect paths.pairs() == [(2, 119), (1, 79)]
+}
+
+test "a path that leaves before it's taken is never offered" {
+  var paths = RankedSketch(places: 1, block_count: 1024, period: 64)
+  paths.call(1, times: 64)
+  for key in 100..165 { _ = paths.record(u64(key)) }
+  expect paths.pairs() == [] and paths.take_next() is none
 }
 
 // Calls other paths, once each, until the next call would bring a halving.
@@ -113,7 +145,7 @@ test "a shortlist has 1 to 65,536 places" {
 
 test "the largest shortlist starts empty, and lists the smallest key and the largest" {
   var paths = RankedSketch(places: 65_536, block_count: 1024, period: 100_000)
-  expect paths.pairs() == [] and paths.score(0) is none
+  expect paths.pairs() == [] and paths.score(0) is none and paths.take_next() is none
 
   paths.call(18_446_744_073_709_551_615, times: 64)
   paths.call(0, times: 64)

@@ -56,6 +56,17 @@ fn Shortlist.admit(edit self, key: u64, estimate: u8) {
   }
 }
 
+// Takes the first path in rank order that scores enough, and hasn't been taken since it joined.
+pub fn Shortlist.take_next(edit self) -> u64? {
+  next = @ranking.overall().first_untaken
+  if @listings.size == 0 or next.score < hot_estimate { return none }
+
+  place = @listings.find(next.key) else never
+  @listings.mark_taken(place)
+  @ranking.update(@listings, place)
+  next.key
+}
+
 // Cools the list for a halving, given the sketch as it is just before that.
 pub fn Shortlist.halve(edit self, sketch: Sketch) {
   @listings.rescore(listing => halved_score(listing.score, sketch.estimate(listing.key) / 2))
