@@ -1,4 +1,6 @@
+import random
 import sim
+import ./checks/plain_shortlist { PlainShortlist }
 
 fn RankedSketch.call(edit self, key: u64, times: Int) {
   for _ in 0..times { _ = @record(key) }
@@ -159,4 +161,73 @@ test "a shortlist takes the memory that it reports, which is at most 64 bytes a 
   reported = RankedSketch(places, 1).byte_size() - Sketch(1).byte_size()
   expect reported <= 64 * places
   expect reported <= extra <= reported + 128
+}
+
+// A burst of calls of one path, and then some takes.
+data Burst { key: u64, calls: Int, takes: Int }
+
+// Says whether the list gives a path its due, for its calls since the last halving.
+fn RankedSketch.does_justice(self, key: u64, calls: Int, places: Int) -> Bool {
+  if @score(key) is some(score) { return score >= calls }
+  listed = @hottest(places)
+  calls < 64 or (listed.size == places and listed.all(path => path.score >= calls))
+}
+
+// Runs the bursts through a real shortlist and a plain one. It also checks the rules that must hold
+// against exact counts, in case both have the same mistake.
+fn expect_same_as_model(
+  places: PlaceCount,
+  block_count: BlockCount,
+  period: Period,
+  bursts: [Burst],
+) {
+  var paths = RankedSketch(places, block_count, period)
+  var model = PlainShortlist(places, block_count, period)
+  var total = 0, recent = Map<u64, Int>(), taken = Set<u64>()
+  for burst in bursts {
+    for _ in 0..burst.calls {
+      if total % period == 0 { recent.clear() }
+      total += 1
+      recent.increment(burst.key)
+      expect paths.record(burst.key) == model.record(burst.key)
+      expect paths.score(burst.key) == model.score(burst.key)
+      taken.retain(key => paths.score(key) is not none)
+    }
+
+    for _ in 0..burst.takes {
+      next = paths.take_next()
+      expect next == model.take_next()
+      if next is some(key) {
+        expect paths.is_hot(key) and not taken.has(key)
+        taken.add(key)
+      }
+    }
+
+    expect paths.pairs(places) == model.pairs()
+    for key, calls in recent { expect paths.does_justice(key, calls, places) }
+  }
+}
+
+test "it agrees with the plain shortlist on bursts" (count: u8) {
+  bursts = List.filled_by(count % 16, _ => Burst {
+    key: sim.one_of([0, u64.max_value(), u64(Sim.below(8))]),
+    calls: sim.one_of([1, 63, 64, 127, 128, 255, Sim.below(300)]),
+    takes: Sim.below(3),
+  })
+
+  period = sim.one_of([64, 100, 256, 1 + Sim.below(2000)])
+  expect_same_as_model(1 + Sim.below(6), sim.one_of([1, 64]), period, bursts)
+}
+
+// In a crowded sketch, paths are hot that have hardly been called, and one call can raise several
+// estimates.
+test "it agrees with the plain shortlist when the sketch is crowded" {
+  var rng = random.new(1)
+  bursts = List.filled_by(300, _ => Burst {
+    key: u64(rng.below(if rng.chance(0.5) { 10 } else { 80 })),
+    calls: 1 + rng.below(60),
+    takes: Int(rng.chance(0.2)),
+  })
+
+  expect_same_as_model(each(1, 7, 100), 1, each(500, 1500, 10_000), bursts)
 }

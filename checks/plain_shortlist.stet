@@ -1,0 +1,62 @@
+// A slow shortlist in the ticket's words, on the plain sketch, with one list that's searched from
+// the start. It takes nothing from the real one. Keep the two apart.
+import ./plain { PlainSketch }
+
+data Entry { key: u64, score: Int, is_taken: Bool = false }
+
+pub type PlainShortlist {
+  sketch: PlainSketch,
+  places: Int,
+  period: Int,
+  calls: Int = 0,
+  entries: List<Entry> = [],
+}
+
+pub fn PlainShortlist.new(places: Int, block_count: Int, period: Int) -> PlainShortlist {
+  PlainShortlist { sketch: PlainSketch(block_count, period), places, period }
+}
+
+fn rank(entry: Entry) -> (Int, u64) { (-entry.score, entry.key) }
+
+pub fn PlainShortlist.record(edit self, key: u64) -> u8 {
+  if @calls % @period == 0 {
+    @entries = @entries.filter_map(entry => match @sketch.estimate(entry.key) / 2 {
+      64..=255 => Entry { ..entry, score: entry.score / 2 }
+      32..=63 => Entry { ..entry, score: @sketch.estimate(entry.key) / 2 }
+      else => none
+    })
+  }
+
+  @calls += 1
+  estimate = @sketch.record(key)
+  if edit @entries.first_where(entry => entry.key == key) is some(listed) {
+    listed.score += 1
+  } else if estimate >= 64 and @entries.size < @places {
+    @entries.push(Entry { key, score: estimate })
+  } else if estimate >= 64 and @entries.find_max_by(rank) is some(at) {
+    replaced = @entries[at].score
+    if estimate > replaced or estimate == 255 {
+      @entries[at] = Entry { key, score: max(Int(estimate), replaced + 1) }
+    }
+  }
+
+  estimate
+}
+
+// Every listed path in rank order, as pairs of a key and a score.
+pub fn PlainShortlist.pairs(self) -> List<(u64, u64)> {
+  @entries.sorted_by(rank).map(entry => (entry.key, u64(entry.score)))
+}
+
+pub fn PlainShortlist.score(self, key: u64) -> u64? {
+  @entries.first_where(entry => entry.key == key).map(entry => u64(entry.score))
+}
+
+pub fn PlainShortlist.take_next(edit self) -> u64? {
+  next = try @entries.filter(entry => entry.score >= 64 and not entry.is_taken).min_by(rank)
+  for edit entry in @entries {
+    if entry.key == next.key { entry.is_taken = true }
+  }
+
+  next.key
+}
