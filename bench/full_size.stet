@@ -5,13 +5,13 @@ import hotpath { Sketch }
 import random
 import ../checks/plain { PlainSketch }
 
-const path_count = 1_000_000
+pub const path_count = 1_000_000
 const block_count = 32_768
 const period = 1_048_576
 
 // The calls are made up a batch at a time, so that the sketch can be timed alone.
-const batch_count = 1000
-const batch_size = 100_000
+pub const batch_count = 1000
+pub const batch_size = 100_000
 
 // The spec asks for all the calls in seconds. They take one or two, or about 30 with no vectors.
 // This limit is on the pace of the quickest batch, which a busy machine hardly changes.
@@ -19,9 +19,9 @@ const time_limit = 10s
 
 // In an even load all paths are equally likely, which is the worst case for the processor's cache.
 // In a skewed one the nth favourite gets a share of about 1/n, and the favourites change ten times.
-type Load = even | skewed
+pub type Load = even | skewed
 
-fn pick_path(load: Load, batch: Int, edit rng: random.Rng) -> Int {
+pub fn pick_path(load: Load, batch: Int, edit rng: random.Rng) -> Int {
   match load {
     :even => rng.below(path_count)
     :skewed => {
@@ -33,7 +33,7 @@ fn pick_path(load: Load, batch: Int, edit rng: random.Rng) -> Int {
 }
 
 // A key looks like the address of a function.
-fn key_of(path: Int) -> u64 { u64(0x7f00_0000_0000 + 16 * path) }
+pub fn key_of(path: Int) -> u64 { u64(0x7f00_0000_0000 + 16 * path) }
 
 // The table of every path that the sketch does without.
 type Tallies { counts: List<u8> = List.filled(path_count, 0), calls: Int = 0 }
