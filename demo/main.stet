@@ -1,6 +1,6 @@
-// A made-up virtual machine runs a program that loads a level and then plays it. It asks the sketch
-// on every call, and optimises a path the first time that it's hot.
-import hotpath { Sketch }
+// A made-up virtual machine runs a program that loads a level and then plays it. It tells the
+// sketch of every call, and optimises each path that the shortlist offers.
+import hotpath { RankedSketch }
 import splitmix
 
 // A path's key is made from its caller's key and the call site, so a machine can keep one in each
@@ -16,31 +16,47 @@ table Site | id: u64 {
   allocate | 5
 }
 
-type Machine { sketch: Sketch, calls: Int = 0, optimised: Map<u64, Text> = Map() }
-
-fn Machine.call(edit self, path: [Site]) {
+fn key_of(path: [Site]) -> u64 {
   var key: u64 = 0
   for site in path { key = callee_key(key, site.id) }
+  key
+}
 
+// The program's call graph. A real machine would find a key's code by searching its own.
+const call_paths: List<List<Site>> = [
+  [:load, :parse],
+  [:load, :parse, :allocate],
+  [:play, :draw],
+  [:play, :draw, :allocate],
+]
+
+fn name_of(key: u64) -> Text {
+  path = call_paths.first_where(path => key_of(path) == key) else panic("no path has this key")
+  path.map(site => site.name).join(" > ")
+}
+
+const places = 4
+
+type Machine { sketch: RankedSketch, calls: Int = 0 }
+
+fn Machine.call(edit self, path: [Site]) {
   @calls += 1
-  if @sketch.record(key) >= hotpath.hot_estimate and not @optimised.has(key) {
-    name = path.map(site => site.name).join(" > ")
-    Console.print("call {@calls}: optimising {name}")
-    @optimised[key] = name
-  }
+  _ = @sketch.record(key_of(path))
+  if @sketch.take_next() is some(key) { Console.print("call {@calls}: optimising {name_of(key)}") }
 }
 
 fn Machine.report(self, moment: Str) {
   Console.print("{moment}:")
-  for key, name in @optimised {
-    heat = if @sketch.is_hot(key) { "hot" } else { "cold" }
-    Console.print("  {name} is {heat}, at {@sketch.estimate(key)}")
+  for path in @sketch.hottest(places) {
+    Console.print(
+      "  {name_of(path.key)} scores {path.score}, with an estimate of {@sketch.estimate(path.key)}"
+    )
   }
 }
 
 fn main() {
-  // This is a tiny program, so it gets a tiny sketch. `Sketch()` suits a million paths.
-  var machine = Machine { sketch: Sketch(block_count: 16, period: 1000) }
+  // This is a tiny program, so it gets a tiny sketch. The default size suits a million paths.
+  var machine = Machine { sketch: RankedSketch(places, block_count: 16, period: 1000) }
 
   for _ in 0..1000 {
     machine.call([:load, :parse])
