@@ -10,6 +10,30 @@ import ./shortlist { Shortlist }
 const bytes_per_place = 60
 
 pub type RankedSketch { pub readonly sketch: Sketch, shortlist: Shortlist }
+  // A listed path is never far from hot, and is hot if it scores enough to be taken.
+  claim every key: u64 {
+    if @shortlist.score(key) is some(score) { @sketch.estimate(key) >= score.clamp(32, 64) }
+  }
+  // No score can wrap, even in the longest period. The highest rises by at most one a call, and a
+  // halving takes it back below 2^63.
+  claim every key: u64 {
+    if @shortlist.score(key) is some(score) {
+      score < (1 << 63) + @sketch.period - @sketch.calls_left
+    }
+  }
+
+// These say what a call does to each part, and are never compiled.
+spec fn recorded(before: Sketch, key: u64) -> Sketch {
+  var sketch = before
+  _ = sketch.record(key)
+  sketch
+}
+
+spec fn RankedSketch.cooled(self) -> Shortlist {
+  var list = @shortlist
+  if @sketch.calls_left == 0 { list.halve(@sketch) }
+  list
+}
 
 // The size and the period are as for `Sketch.new`. The shortlist starts empty.
 pub inline fn RankedSketch.new(
@@ -17,11 +41,24 @@ pub inline fn RankedSketch.new(
   block_count: BlockCount = default_block_count,
   period: Period? = none,
 ) -> RankedSketch {
+  claim never panics
+  claim terminates
+  claim identical(result.sketch, Sketch(block_count, period))
+  claim result.shortlist.place_count() == places
+  claim every key: u64 { result.score(key) is none }
+
   RankedSketch { sketch: Sketch(block_count, period), shortlist: Shortlist(places) }
 }
 
 // Counts one call of a path, and returns the path's new estimate, just as `Sketch.record` does.
 pub inline fn RankedSketch.record(edit self, key: u64) -> u8 {
+  claim never panics
+  claim never allocates
+  claim never frees
+  claim terminates
+  claim identical(@sketch, recorded(old @sketch, key)) and result == @estimate(key)
+  claim @shortlist.is_after_call((old self).cooled(), key, result)
+
   // This has to come first. The call may raise counters that a listed path shares, and it's the
   // estimates from before that which decide who stays.
   if @sketch.calls_left == 0 { @shortlist.halve(@sketch) }
@@ -33,18 +70,38 @@ pub inline fn RankedSketch.record(edit self, key: u64) -> u8 {
 
 // Returns the next path to optimise, if there is one. That's the first in rank order that scores 64
 // or more and hasn't been taken since it joined. It stays listed, and this doesn't count as a call.
-pub fn RankedSketch.take_next(edit self) -> u64? { @shortlist.take_next() }
+pub fn RankedSketch.take_next(edit self) -> u64? {
+  claim never panics
+  claim never allocates
+  claim never frees
+  claim terminates
+  claim identical(@sketch, old @sketch)
+  claim @shortlist.is_after_take(old @shortlist, result)
+  claim if result is some(key) { @is_hot(key) }
+
+  @shortlist.take_next()
+}
 
 // Returns the first `count` listed paths in rank order, or all of them if there are fewer. It sorts
 // a copy of the whole list, so it's for an occasional report.
 pub fn RankedSketch.hottest(self, count: Int) -> List<ScoredPath> {
   require count >= 0
 
+  claim never panics
+  claim terminates
+
   @shortlist.first(count)
 }
 
 // Returns a path's score, or none if it isn't listed.
-pub fn RankedSketch.score(self, key: u64) -> u64? { @shortlist.score(key) }
+pub fn RankedSketch.score(self, key: u64) -> u64? {
+  claim never panics
+  claim never allocates
+  claim terminates
+  claim result == @shortlist.get(key)?.score
+
+  @shortlist.score(key)
+}
 
 // Returns a path's estimate, without counting a call.
 pub fn RankedSketch.estimate(self, key: u64) -> u8 { @sketch.estimate(key) }

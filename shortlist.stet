@@ -9,25 +9,97 @@ import ./ranking { Ranking, ScoredPath, ranks_before }
 const min_listed_estimate: u8 = 32
 
 pub type Shortlist { listings: Listings, ranking: Ranking }
+  claim @ranking.is_current(@listings)
+
+pub spec fn Shortlist.get(self, key: u64) -> Listing? { @listings.get(key) }
+
+pub spec fn Shortlist.size(self) -> Int { @listings.size }
+
+pub spec fn Shortlist.is_full(self) -> Bool { @size() == @place_count() }
 
 pub fn Shortlist.new(place_count: PlaceCount) -> Shortlist {
+  claim result.place_count() == place_count and result.size() == 0
+  claim every key: u64 { result.get(key) is none }
+
   Shortlist { listings: Listings(place_count), ranking: Ranking(place_count) }
 }
 
 pub fn Shortlist.place_count(self) -> PlaceCount { @listings.place_count() }
 
-pub fn Shortlist.score(self, key: u64) -> u64? { @listings.at(try @listings.find(key)).score }
+pub fn Shortlist.score(self, key: u64) -> u64? { @listings.get(key)?.score }
 
 pub fn Shortlist.first(self, count: Int) -> List<ScoredPath> {
   require count >= 0
+
+  claim result.size == min(count, @size())
+  claim every path in result { @score(path.key) == path.score }
+  claim every at in 1..result.size { ranks_before(result[at - 1], result[at]) }
+
+  // A path is only left out for paths that rank before it.
+  claim every key: u64 {
+    if @score(key) is some(score) and not result.has(ScoredPath { key, score }) {
+      result.size == count
+        and every path in result { ranks_before(path, ScoredPath { key, score }) }
+    }
+  }
 
   var paths = List.filled_by(@listings.size, place => ranking.scored(@listings.at(place)))
   paths.sort_with(ranks_before)
   copy paths.first_items(count)
 }
 
+// The last-ranked path, if any is listed.
+pub inline fn Shortlist.last(self) -> ScoredPath {
+  claim if @size() > 0 { @score(result.key) == result.score }
+  claim every key: u64 {
+    if @score(key) is some(score) { not ranks_before(result, ScoredPath { key, score }) }
+  }
+
+  proof if @listings.size > 0 { ranking.overall_is_right(@ranking, @listings) }
+  @ranking.overall().last
+}
+
+// Whether a call of an unlisted path makes it replace the last-ranked one.
+spec fn Shortlist.is_replacing(self, estimate: u8) -> Bool {
+  @is_full() and estimate >= 64 and (estimate > @last().score or estimate == 255)
+}
+
+// The rule for a call: what becomes of the listing of `other`, when `key` is called.
+pub spec fn Shortlist.is_after_call(self, before: Shortlist, key: u64, estimate: u8) -> Bool {
+  is_new = before.get(key) is none
+  replaces = is_new and before.is_replacing(estimate)
+  joins = is_new and estimate >= 64 and not before.is_full()
+  is_scored = if before.get(key) is some(listing) {
+    @get(key) is some(now) and now.score == listing.score + 1 and now.is_taken == listing.is_taken
+  } else if joins or replaces {
+    score = if joins { Int(estimate) } else { max(Int(estimate), Int(before.last().score) + 1) }
+    @get(key) is some(now) and now.score == score and not now.is_taken
+  } else {
+    @get(key) is none
+  }
+
+  is_scored
+    and @place_count() == before.place_count()
+    and @size() == before.size() + Int(joins)
+    and every other: u64 {
+      is_replaced = replaces and other == before.last().key
+      other == key or @get(other) == if is_replaced { none } else { before.get(other) }
+    }
+}
+
+spec fn Shortlist.has_room_to_score(self) -> Bool {
+  every key: u64 {
+    if @score(key) is some(score) { score < u64.max_value() }
+  }
+}
+
 // Scores one call of a path, given the estimate that the call left it with.
 pub inline fn Shortlist.count_call(edit self, key: u64, estimate: u8) {
+  proved require estimate >= 32 or @get(key) is none
+  proved require @has_room_to_score()
+
+  claim @is_after_call(old self, key, estimate)
+
   // Most paths are too cold to be listed, and needn't be looked up.
   if estimate < min_listed_estimate { return }
 
@@ -41,6 +113,11 @@ pub inline fn Shortlist.count_call(edit self, key: u64, estimate: u8) {
 
 // Lists a hot path, if there's a free place or it can replace the last-ranked path.
 fn Shortlist.admit(edit self, key: u64, estimate: u8) {
+  proved require estimate >= 64 and @get(key) is none
+  proved require @has_room_to_score()
+
+  claim @is_after_call(old self, key, estimate)
+
   if @listings.size < @place_count() {
     @listings.push(Listing { key, score: estimate, is_taken: false })
     @ranking.update(@listings, @listings.size - 1)
@@ -48,7 +125,7 @@ fn Shortlist.admit(edit self, key: u64, estimate: u8) {
   }
 
   // An estimate at the maximum could stand for any number of calls, so it always wins.
-  last = @ranking.overall().last
+  last = @last()
   if estimate > last.score or estimate == max_estimate {
     place = @listings.find(last.key) else never
     @listings.replace(place, Listing { key, score: max(estimate, last.score + 1), is_taken: false })
@@ -56,8 +133,37 @@ fn Shortlist.admit(edit self, key: u64, estimate: u8) {
   }
 }
 
+// The rule for a take.
+pub spec fn Shortlist.is_after_take(self, before: Shortlist, taken: u64?) -> Bool {
+  is_first = every other: u64 {
+    if before.get(other) is some(rival) and rival.score >= 64 and not rival.is_taken {
+      taken is some(key)
+        and before.get(key) is some(listing)
+        and not ranks_before(ranking.scored(rival), ranking.scored(listing))
+    }
+  }
+
+  is_marked = if taken is some(key) {
+    before.get(key) is some(listing)
+      and listing.score >= 64
+      and not listing.is_taken
+      and @get(key) == Listing { ..listing, is_taken: true }
+  } else {
+    true
+  }
+
+  is_first
+    and is_marked
+    and @place_count() == before.place_count()
+    and @size() == before.size()
+    and every other: u64 { taken == other or @get(other) == before.get(other) }
+}
+
 // Takes the first path in rank order that scores enough, and hasn't been taken since it joined.
 pub fn Shortlist.take_next(edit self) -> u64? {
+  claim @is_after_take(old self, result)
+
+  proof if @listings.size > 0 { ranking.overall_is_right(@ranking, @listings) }
   next = @ranking.overall().first_untaken
   if @listings.size == 0 or next.score < hot_estimate { return none }
 
@@ -67,8 +173,23 @@ pub fn Shortlist.take_next(edit self) -> u64? {
   next.key
 }
 
+// The rule for a halving.
+pub spec fn after_halving(before: Listing?, halved_estimate: u8) -> Listing? {
+  listing = try before
+  match halved_estimate {
+    64..=255 => Listing { ..listing, score: listing.score / 2 }
+    32..=63 => Listing { ..listing, score: halved_estimate }
+    else => none
+  }
+}
+
 // Cools the list for a halving, given the sketch as it is just before that.
 pub fn Shortlist.halve(edit self, sketch: Sketch) {
+  claim @place_count() == (old self).place_count()
+  claim every key: u64 {
+    @get(key) == after_halving((old self).get(key), sketch.estimate(key) / 2)
+  }
+
   @listings.rescore(listing => halved_score(listing.score, sketch.estimate(listing.key) / 2))
   @ranking.rebuild(@listings)
 }
