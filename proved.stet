@@ -1,7 +1,7 @@
 // The laws about a whole run of calls. This file is only here for its proofs, and the package's
 // users can't import it.
 import ./block { Row }
-import ./hotpath { BlockCount, Period, Sketch, collide }
+import ./hotpath { BlockCount, Period, RankedSketch, Sketch, collide }
 
 // The exact count of a path's calls, capped at 255 and halved after each full period.
 spec fn tally(key: u64, calls: [u64], period: Period) -> Int {
@@ -140,4 +140,89 @@ pub fn is_hot_when_alone(block_count: BlockCount, key: u64, calls: Size) -> Bool
   }
 
   sketch.is_hot(key)
+}
+
+// The rest are about a shortlist. They start from any RankedSketch, and cover takes at any moment.
+pub type Step = call(u64) | take_next
+
+spec fn calls_of(key: u64, steps: [Step]) -> Int { steps.count(step => step == :call(key)) }
+
+spec fn call_count(steps: [Step]) -> Int { steps.count(step => step is :call(_)) }
+
+// How many calls can come with no halving between them.
+spec fn room_in(sketch: Sketch) -> Int {
+  if sketch.calls_left == 0 { sketch.period } else { sketch.calls_left }
+}
+
+// What a path is owed for some calls since the last halving.
+spec fn is_fair(paths: RankedSketch, key: u64, calls: Int) -> Bool {
+  if paths.score(key) is some(score) { return score >= calls }
+  calls < 64
+    or (paths.listed().is_full() and every other: u64 {
+      if paths.score(other) is some(score) { score >= calls }
+    })
+}
+
+// A busy path is never overlooked. Only the first of these calls may bring a halving.
+pub fn within_period(take start: RankedSketch, steps: [Step], key: u64) -> RankedSketch {
+  proved require call_count(steps) <= room_in(start.sketch)
+
+  claim is_fair(result, key, calls_of(key, steps))
+
+  spec room = room_in(start.sketch)
+  var paths = start
+  for at, step in steps {
+    invariant call_count(steps[..at]) == 0
+      or paths.sketch.calls_left == room - call_count(steps[..at])
+    invariant call_count(steps[..at]) > 0 or identical(paths.sketch, (old start).sketch)
+    invariant calls_of(key, steps[..at]) <= call_count(steps[..at])
+    invariant paths.estimate(key) >= min(calls_of(key, steps[..at]), 255)
+    invariant is_fair(paths, key, calls_of(key, steps[..at]))
+
+    prove call_count(steps[..at + 1]) <= call_count(steps)
+    match step {
+      :call(called) => _ = paths.record(called)
+      :take_next => _ = paths.take_next()
+    }
+  }
+
+  paths
+}
+
+// A path is taken at most once in each stay. This counts its takes until it's first off the list.
+pub fn takes_in_stay(take start: RankedSketch, steps: [Step], key: u64) -> Int {
+  claim result <= 1
+
+  var paths = start, takes = 0
+  for step in steps {
+    invariant takes == 0 or (takes == 1 and paths.listed().get(key)?.is_taken != false)
+
+    if paths.score(key) is none { break }
+    match step {
+      :call(called) => _ = paths.record(called)
+      :take_next => takes += Int(paths.take_next() == key)
+    }
+  }
+
+  takes
+}
+
+// A shortlist never changes an estimate, or when a halving comes.
+pub fn side_by_side(take start: RankedSketch, steps: [Step]) -> (Sketch, Sketch) {
+  claim identical(result.0, result.1)
+
+  var alone = copy start.sketch, paths = start
+  for step in steps {
+    invariant identical(paths.sketch, alone)
+
+    match step {
+      :call(called) => {
+        _ = paths.record(called)
+        _ = alone.record(called)
+      }
+      :take_next => _ = paths.take_next()
+    }
+  }
+
+  (paths.sketch, alone)
 }

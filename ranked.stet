@@ -22,6 +22,8 @@ pub type RankedSketch { pub readonly sketch: Sketch, shortlist: Shortlist }
     }
   }
 
+internal spec fn RankedSketch.listed(self) -> Shortlist { @shortlist }
+
 // These say what a call does to each part, and are never compiled.
 spec fn recorded(before: Sketch, key: u64) -> Sketch {
   var sketch = before
