@@ -154,7 +154,6 @@ pub fn Listings.rescore(edit self, new_score: pure fn(Listing) -> u64?) {
 
   count = @size
   for place in 0..count {
-    invariant @heads.size == @slots.size
     invariant every bucket, head in @heads {
       head == 0 or (head == (old @heads)[bucket] and head > place)
     }
@@ -195,10 +194,6 @@ inline fn Listings.nearest_above(self, place: Size, bucket: Size) -> Size? {
 
   var above: Size? = none, link = @heads[bucket]
   while link > place + 1 {
-    invariant if above is some(at) {
-      place < at < @size and bucket_of(@slots[at].key, @heads.size) == bucket
-    }
-
     invariant link == if above is some(at) { @slots[at].link } else { @heads[bucket] }
     decreases link
 

@@ -213,8 +213,6 @@ pub fn side_by_side(take start: RankedSketch, steps: [Step]) -> (Sketch, Sketch)
 
   var alone = copy start.sketch, paths = start
   for step in steps {
-    invariant identical(paths.sketch, alone)
-
     match step {
       :call(called) => {
         _ = paths.record(called)

@@ -94,9 +94,6 @@ proof fn winners_are_listed(ranking: Ranking, listings: Listings, place: Size) {
   claim are_listed(ranking.winners[place], listings)
   decreases listings.size - place
 
-  prove is_settled(place, listings, ranking.winners)
-  prove listings.get(listings.at(place).key) == listings.at(place)
-
   if 2 * place + 1 < listings.size { winners_are_listed(ranking, listings, 2 * place + 1) }
   if 2 * place + 2 < listings.size { winners_are_listed(ranking, listings, 2 * place + 2) }
 }
@@ -108,10 +105,7 @@ proof fn top_beats(ranking: Ranking, listings: Listings, place: Size) {
   claim not ranks_before(ranking.winners[place].first_untaken, ranking.overall().first_untaken)
   decreases place
 
-  if place > 0 {
-    prove is_settled((place - 1) / 2, listings, ranking.winners)
-    top_beats(ranking, listings, (place - 1) / 2)
-  }
+  if place > 0 { top_beats(ranking, listings, (place - 1) / 2) }
 }
 
 // Catches up with a change to one place, which may be a new one.
@@ -124,7 +118,7 @@ pub fn Ranking.update(edit self, listings: Listings, place: Size) {
 
   var at = place
   while at > 0 {
-    invariant at <= place and @fits(listings)
+    // Only the parent of `at` may still be out of date.
     invariant every other in 0..listings.size {
       (at > 0 and other == (at - 1) / 2) or is_settled(other, listings, @winners)
     }
@@ -143,7 +137,6 @@ pub fn Ranking.rebuild(edit self, listings: Listings) {
   claim @is_current(listings)
 
   for at in reverse 0..listings.size {
-    invariant @fits(listings)
     invariant every done in at..listings.size { is_settled(done, listings, @winners) }
 
     @winners[at] = winners_at(at, listings, @winners)
