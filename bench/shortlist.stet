@@ -10,10 +10,12 @@ const calls_per_take = 50
 // `usual` is about a default sketch, which never has enough hot paths to fill 65,536 places. With a
 // `long` period it does. An `overrun` sketch is the worst case: it's far too small, so nearly every
 // path is at 255, and nearly every call replaces a path.
+//
+// Each limit is about three times the slowest pace that was seen on a shared machine.
 table Setup | block_count: BlockCount | batches_per_period: Int | time_limit: Duration {
-  usual     | 32_768                  | 10                      | 10s
-  long      | 32_768                  | 500                     | 15s
-  overrun   | 256                     | 100                     | 50s
+  usual     | 32_768                  | 10                      | 15s
+  long      | 32_768                  | 500                     | 20s
+  overrun   | 256                     | 100                     | 75s
 }
 
 type Report {
