@@ -91,6 +91,7 @@ pub fn RankedSketch.hottest(self, count: Int) -> List<ScoredPath> {
 
   claim never panics
   claim terminates
+  claim @shortlist.begins_with(result, count)
 
   @shortlist.first(count)
 }

@@ -64,7 +64,7 @@ pub fn Ranking.new(place_count: PlaceCount) -> Ranking {
 // Returns the winners of the whole list. They're stale if it's empty.
 pub inline fn Ranking.overall(self) -> Winners { @winners[0] }
 
-// The overall winners are listed paths, and no listed path beats them.
+// The overall winners are listed paths, or `nobody`, and no listed path beats them.
 pub proof fn overall_is_right(ranking: Ranking, listings: Listings) {
   require ranking.is_current(listings), listings.size > 0
 

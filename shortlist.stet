@@ -28,20 +28,23 @@ pub fn Shortlist.place_count(self) -> PlaceCount { @listings.place_count() }
 
 pub fn Shortlist.score(self, key: u64) -> u64? { @listings.get(key)?.score }
 
+// The rule for the first paths. One is only left out for paths that rank before it.
+pub spec fn Shortlist.begins_with(self, paths: [ScoredPath], count: Int) -> Bool {
+  are_listed = every path in paths { @score(path.key) == path.score }
+  are_in_order = every at in 1..paths.size { ranks_before(paths[at - 1], paths[at]) }
+  are_first = every key: u64 {
+    if @score(key) is some(score) and not paths.has(ScoredPath { key, score }) {
+      paths.size == count and every path in paths { ranks_before(path, ScoredPath { key, score }) }
+    }
+  }
+
+  paths.size == min(count, @size()) and are_listed and are_in_order and are_first
+}
+
 pub fn Shortlist.first(self, count: Int) -> List<ScoredPath> {
   require count >= 0
 
-  claim result.size == min(count, @size())
-  claim every path in result { @score(path.key) == path.score }
-  claim every at in 1..result.size { ranks_before(result[at - 1], result[at]) }
-
-  // A path is only left out for paths that rank before it.
-  claim every key: u64 {
-    if @score(key) is some(score) and not result.has(ScoredPath { key, score }) {
-      result.size == count
-        and every path in result { ranks_before(path, ScoredPath { key, score }) }
-    }
-  }
+  claim @begins_with(result, count)
 
   var paths = List.filled_by(@listings.size, place => ranking.scored(@listings.at(place)))
   paths.sort_with(ranks_before)
@@ -64,7 +67,7 @@ spec fn Shortlist.is_replacing(self, estimate: u8) -> Bool {
   @is_full() and estimate >= 64 and (estimate > @last().score or estimate == 255)
 }
 
-// The rule for a call: what becomes of the listing of `other`, when `key` is called.
+// The rule for a call, which says what becomes of the called path and of every other.
 pub spec fn Shortlist.is_after_call(self, before: Shortlist, key: u64, estimate: u8) -> Bool {
   is_new = before.get(key) is none
   replaces = is_new and before.is_replacing(estimate)
