@@ -1,7 +1,9 @@
 # Notes
 
 ## Open questions about the spec
-None.
+- **Must a shortlist take only seconds even if its sketch is overrun?** That's taken to be about a
+  sketch that suits its million paths, which takes 1 to 9 s. In one so small that nearly every path
+  is at 255, nearly every call replaces a path, and 65,536 places take about 25 s.
 
 ## Rules that must always hold
 1. A path's estimate is never below an exact tally of its calls that is capped and halved in the
@@ -32,12 +34,3 @@ None.
 ## Other rules
 - "Recent" is counted in calls. The package reads no clock, so a machine that sits idle finds the
   same paths hot when it wakes.
-- A shortlist has 1 to 65,536 places. Any other number is refused as a bad size is.
-- Listed paths rank by score, highest first, and then by key, smallest first.
-- A call raises a listed path's score by one. An unlisted hot path joins in a free place, with its
-  estimate as its score. With no free place, it replaces the last-ranked path if its estimate is
-  above that score or is 255, and scores the higher of its estimate and that score plus one.
-- At a halving, a listed path's halved estimate decides, before the call is counted. From 64 its
-  score is halved, from 32 to 63 its score becomes that estimate, and below 32 it leaves.
-- A take gives the first path in rank order that scores 64 or more and hasn't been taken since it
-  joined. Neither taking nor asking counts as a call.

@@ -29,9 +29,54 @@ Add it to your program with `stet add PATH/TO/THIS/FOLDER vm/hotpath`, and then:
 | `period`, `calls_left` | Are the calls in a period, and those that are left before the next halving. |
 
 demo/main.stet is a small machine that makes keys from its call sites, and whose hot paths change as
-it runs:
+it runs. It uses a shortlist to choose what to optimise:
 
     stet build demo/main.stet -o tmp/demo && tmp/demo
+
+## A shortlist of the hottest paths
+A `RankedSketch` also says which paths to optimise first, and remembers which it has offered. Its
+estimates are just those of a `Sketch`, which has no shortlist and pays nothing for one.
+
+    var sketch = RankedSketch(places: 4096)
+    for key in calls {
+      _ = sketch.record(key)
+      if sketch.take_next() is some(next) { optimise(next) }
+    }
+
+| Call | What it does |
+|-|-|
+| `RankedSketch(places: 4096)` | Makes a sketch with an empty shortlist of 1 to 65,536 places. It takes `block_count` and `period` too. |
+| `record(key)`, `estimate(key)`, `is_hot(key)` | Are as above. |
+| `hottest(count)` | Returns the first `count` paths in rank order, each with a `key` and a `score`, or fewer if fewer are listed. It sorts a copy of the list, so it's for an occasional report. |
+| `score(key)` | Returns a path's score, or none if it isn't listed. |
+| `take_next()` | Returns the first path in rank order that scores 64 or more and hasn't been taken since it joined, or none. The path stays listed, and keeps scoring. |
+| `byte_size()` | Returns the memory that the counters and the places take. |
+| `sketch` | Is the `Sketch` inside, to read its `period` and `calls_left`. |
+
+Only `record` counts as a call. Paths rank by score, highest first, and then by key, smallest first.
+A score goes past 255. After a call has been counted, the path's new estimate decides:
+- A listed path's score rises by one.
+- An unlisted path that's hot joins in a free place, with its estimate as its score.
+- With no free place, it replaces the last-ranked path if its estimate is above that path's score,
+  or is 255. It scores its estimate or the replaced score plus one, whichever is higher.
+
+At a halving, each listed path's halved estimate decides. From 64 up, its score is halved. From 32
+to 63, that estimate becomes its score, so a path that hovers around hot isn't offered again every
+period. Below 32 it leaves. A path that leaves or is replaced can be taken again if it rejoins.
+
+### How many places
+Choose more places than there are paths that are hot, or lately were, at one time. **4,096 is a good
+start** for a default sketch, and takes 240 KiB. Collisions aside, one place for every 16 calls of
+the period is enough for any load. Unused places cost no time.
+
+**With too few places, scores run high and paths are offered repeatedly.** Busy paths keep replacing
+each other, and each starts from the score of the one that it replaced, as a path that hasn't been
+taken. If `hottest(places)` fills every place, try more. In 100 million calls of a skewed load, with
+a take after every 50, at most 3,447 paths wanted a place at once:
+
+| Places | 64 | 256 | 1,024 | 4,096 or more |
+|-|-|-|-|-|
+| Takes that gave a path | 1,748,838 | 991,355 | 42,539 | 28,021 |
 
 ## How it works
 It's a count-min sketch. SplitMix64's mixer hashes the key, which picks a block of 64 one-byte
@@ -46,10 +91,13 @@ counters up.
 - A longer period finds rarer paths, but notices a change later, and crowds the counters more.
 - **With a period of 32 or less, no path is ever hot,** since an estimate stays under twice the
   period. Below 128, even a path that gets every call can turn cold again at a halving.
-- Paths that reach 255 can't be ranked against each other.
+- Paths that reach 255 can't be ranked by their estimates. A shortlist's scores can rank them.
 - The hash has no secret, so someone who chooses keys can make a cold path look hot. They can't make
   an estimate fall below its tally.
 - A sketch has no lock. Give each thread its own.
+
+A shortlist finds a path by a hash table (listings.stet). A tree over its places knows the last-ranked
+path and the next to take (ranking.stet). shortlist.stet has the rules.
 
 ## Memory
 Besides `byte_size()`, and whatever the allocator rounds up, a sketch takes:
@@ -61,6 +109,8 @@ Besides `byte_size()`, and whatever the allocator rounds up, a sketch takes:
 With that padding, each block lies on one cache line in a Stet program on x86-64 Linux. On another
 system, or in a library that gets its memory from C's `malloc`, a block might lie across two, which
 would only cost time.
+
+A shortlist takes 60 bytes a place, which `byte_size()` includes, and at most 128 more for its fields.
 
 ## Speed
 bench/main.stet is a busy machine that makes 500 million calls over a million paths. It tests each
@@ -88,6 +138,19 @@ These cases are slower:
 - The first call can take 0.5 ms, while Linux clears the huge page.
 - With about 2,000 paths at 255, called in a random order, the cache hits only half of the time. A
   call is then no faster than it was before tuning.
+
+With a shortlist, a hundred million calls over a million paths, with a take after every 50, took:
+
+| Sketch and load (bench/shortlist.stet) | 64 places | 65,536 places |
+|-|-|-|
+| The default size, and all paths equally likely | 1 to 2 s | 1 to 2 s |
+| The default size, and a few favourites | 4.5 to 7 s | 3.5 to 6 s |
+| The same, with a period of 50 million calls, which fills the list | 9 s | 7 to 8 s |
+| 256 blocks, so overrun that nearly every call replaces a path | 7 to 10 s | 21 to 27 s |
+
+- With 65,536 paths listed, the call that begins a period takes about 4 ms, and `hottest` 1 ms or more.
+- Someone who chooses keys can put every listed path in one bucket of the table. With 65,536 places,
+  a call can then take 0.25 ms. The answers stay right.
 
 ## Accuracy
 This checks each estimate of 100 million calls over a million paths, with the default sketch:
@@ -120,12 +183,25 @@ six are in proved.stet.
 - Making a sketch, `record`, `estimate` and `is_hot` always finish and never panic. The compiler also
   checks that the last three never allocate, in this package's own native build.
 
+These hold for a shortlist of any size, with takes at any moment. The first three are in proved.stet.
+- A listed path's score is at least its number of calls since the last halving. If a path has had 64
+  or more such calls and isn't listed, the list is full, and every score in it is at least that number.
+- A path is taken at most once in each stay.
+- A shortlist never changes an estimate, or when a halving comes.
+- A path is listed at most once, and is only taken while it's hot.
+- Each call, halving and take changes the list just as the rules above say, and a take gives the
+  right path.
+- No score wraps or stops, even in the longest period.
+- `hottest` returns the first paths in rank order, with their scores.
+- Making one, `record`, `take_next`, `score` and `hottest` always finish and never panic. The compiler
+  also checks that the middle three never allocate.
+
 The proofs stop here:
 - They're about values in the source. They don't see how those lie in memory, or the machine code.
 - They'd hold for any hash, even one that gave all paths the same counters.
 - The laws about a run of calls take `record` to be the only way to change a sketch, as it is today.
   A new method that lowered an estimate or ended a period early would be refused, but not one that
-  only raised estimates too far.
+  only raised estimates too far. Likewise, a shortlist's laws are about `record` and `take_next`.
 
 ## What's only tested
 | What | How |
@@ -136,6 +212,9 @@ The proofs stop here:
 | The hash spreads keys well, so collisions are rare | The tests try regular keys, and test/full_size.sh limits the estimates that run high. |
 | A hundred million calls take seconds | test/full_size.sh fails if even its quickest batch is too slow to finish in 10 s, as it is with no vectors. test/full_size_min.sh does the same for a `--min` build. |
 | No kind of call grows much slower | test/instructions.sh allows 200 instructions a call, in a plain build and a `--min` one. They take 30 to 85, or about 125 without AVX2. Without valgrind, it's skipped. |
+| A shortlist takes what Memory says | The tests count the bytes that the heap is asked for, from 1 to 65,536 places. |
+| The optimised shortlist gives the answers of a plain, slow one (checks/plain_shortlist.stet) | The tests compare them with up to 100 places, and test/agreement.sh runs those optimised. At full size, test/shortlist.sh checks the scores against exact counts. |
+| A hundred million calls with a shortlist take seconds | test/shortlist.sh fails at a pace of 15 s, or 20 with the long period. test/shortlist_worst.sh tries a `--min` build, and allows the overrun sketch 75 s. |
 
 `stet test --scripts` runs them all. The scripts only check the code for the processor that they run
 on, which so far has had AVX2. checks/agreement.stet has also passed by hand on the code for a
@@ -143,7 +222,8 @@ processor without AVX2, in Wasm and, with 2 million calls, in JavaScript. The co
 but has never been run. Nothing checks the huge page, or the times under Speed.
 
 ## What's checked at run time
-A size or period below 1 is the caller's mistake, and panics where it's passed. `BlockCount.of(n)` and
-`Period.of(n)` check a number from outside. A size that doesn't fit in memory ends the program,
+A size or period below 1 is the caller's mistake, and panics where it's passed. So is a number of
+places outside 1 to 65,536, or a negative count for `hottest`. `BlockCount.of(n)`, `Period.of(n)` and
+`PlaceCount.of(n)` check a number from outside. A size that doesn't fit in memory ends the program,
 and not always at creation: Linux only supplies a page when it's first used, which for most pages of
 a huge sketch is the first halving.
