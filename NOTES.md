@@ -1,9 +1,11 @@
 # Notes
 
 ## Open questions about the spec
-- **Must a shortlist take only seconds even if its sketch is overrun?** That's taken to be about a
-  sketch that suits its million paths, which takes 1 to 9 s. In one so small that nearly every path
-  is at 255, nearly every call replaces a path, and 65,536 places take about 25 s.
+- **What should a path score when a large batch lists it?** The batch ticket says that it joins by
+  its new estimate, as after a single call. But an estimate stops at 255, so a batch of 5,000 would
+  score 255, and break rule 11. Rule 11 is kept: the path scores at least the most calls that it can
+  have had since the last halving, here 5,000. That only differs from the ticket at an estimate of
+  255, and where the ticket's score could be below the path's calls. README.md has the exact rule.
 
 ## Rules that must always hold
 1. A path's estimate is never below an exact tally of its calls that is capped and halved in the
@@ -29,7 +31,13 @@
 14. A shortlist's memory is fixed at creation, at no more than 64 bytes a place and a few hundred
     more. Recording and taking never allocate.
 15. A hundred million calls over a million paths, with a take after every 50, take seconds, with 64
-    places or 65,536. A sketch with no shortlist pays nothing for it, in time or in memory.
+    places or 65,536, if the sketch's size suits its paths. An overrun one may take longer. A sketch
+    with no shortlist pays nothing for it, in time or in memory.
+16. A batch counts as that many calls, in all of these rules. After it, every estimate, and the
+    moment of the next halving, is just as if its calls had been recorded one at a time.
+17. A batch of 1 does just what a single call does.
+18. Halvings aside, a batch takes about as long as a single call, whatever its count. It never
+    allocates, and a single call is no slower for it.
 
 ## Other rules
 - "Recent" is counted in calls. The package reads no clock, so a machine that sits idle finds the
