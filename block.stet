@@ -78,11 +78,8 @@ inline fn lanes_of(byte: u8) -> Lanes {
 // Adds one to the lowest of a path's counters, or to each that ties for lowest, and returns the new
 // lowest.
 //
-// Each loop is a few vector instructions, and there's no branch. Few instructions wait for the
-// block to come from memory, so the processor can get on with the next calls meanwhile.
-//
-// Don't make this `inline` to save the call. It would then only have vectors if its caller did, and
-// be 30 times slower in a `--min` build or on a processor without AVX2.
+// Don't make this or `raise_by` `inline` to save the call. It would then only have vectors if its
+// caller did, and be 30 times slower in a `--min` build or on a processor without AVX2.
 pub simd fn Block.raise(edit self, columns: Columns) -> u8 {
   spec lowest = (old self).lowest(columns)
 
@@ -94,6 +91,36 @@ pub simd fn Block.raise(edit self, columns: Columns) -> u8 {
       @counter(row, column) == if is_raised { before + 1 } else { before }
     }
   }
+
+  @raise_lanes(columns, 1)
+}
+
+// Does the work of `amount` calls of `raise` at once. The two are kept apart because an amount that
+// isn't a constant takes 8 more instructions.
+pub simd fn Block.raise_by(edit self, columns: Columns, amount: u8) -> u8 {
+  claim @is_raised_from(old self, columns, amount) and result == @lowest(columns)
+
+  @raise_lanes(columns, amount)
+}
+
+// A path's lowest counter has risen by `amount`, and its others have been brought up to that.
+pub spec fn Block.is_raised_from(self, before: Block, columns: Columns, amount: u8) -> Bool {
+  lowest = min(before.lowest(columns) + amount, 255)
+  @lowest(columns) == lowest and every row in 0..row_count {
+    every column in 0..column_count {
+      earlier = before.counter(row, column)
+      is_own = column == columns.in_row(row)
+      @counter(row, column) == if is_own { max(earlier, lowest) } else { earlier }
+    }
+  }
+}
+
+// Each loop is a few vector instructions, and there's no branch. Few instructions wait for the
+// block to come from memory, so the processor can get on with the next calls meanwhile.
+inline fn Block.raise_lanes(edit self, columns: Columns, amount: u8) -> u8 {
+  spec lowest = (old self).lowest(columns)
+
+  claim @is_raised_from(old self, columns, amount) and result == @lowest(columns)
 
   top_columns = lanes_of(u8.wrap(columns.bits))
   bottom_columns = lanes_of(u8(columns.bits >> 8))
@@ -107,10 +134,10 @@ pub simd fn Block.raise(edit self, columns: Columns) -> u8 {
   var lower = [u8(0); 32], raised = [u8(0); 32]
   for k in 0..32 { lower[k] = min(top[k], bottom[k]) }
   for k in 0..32 {
-    raised[k] = min(min(lower[k], lower[k ^ 16]), max_count - 1) + 1
+    raised[k] = min(min(lower[k], lower[k ^ 16]), max_count - amount) + amount
   }
 
-  prove every k in 0..32 { raised[k] == min(lowest + 1, 255) }
+  prove every k in 0..32 { raised[k] == min(lowest + amount, 255) }
 
   @lift(0, top_columns, raised)
   @lift(1, bottom_columns, raised)

@@ -63,3 +63,18 @@ test "every pair of columns is found, in both halves of a block" {
     expect fast == plain
   }
 }
+
+test "a larger raise brings up each counter that it passes, and stops at the maximum" {
+  var block = block_with([9, 3, 4, 200])
+  expect block.raise_by(diagonal, 5) == 8
+  expect block == block_with([9, 8, 8, 200])
+  expect block.raise_by(diagonal, each(247, 248, 255)) == 255
+  expect block == block_with([255, 255, 255, 255])
+}
+
+test "raising by an amount is like raising in turn" (block: Block, columns: Columns, amount: u8) {
+  var fast = block, plain = block
+  for _ in 0..amount { _ = plain.plain_raise(columns) }
+  expect fast.raise_by(columns, amount) == plain.lowest(columns)
+  expect fast == plain
+}
