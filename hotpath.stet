@@ -39,6 +39,9 @@ pub type Period = Int where it >= 1
 // This is long enough for a path to turn hot, and still be hot after the halving.
 const min_default_period = 2 * Int(hot_estimate)
 
+// The number of calls in a batch.
+pub type CallCount = Int where 1 <= it <= 1_000_000
+
 // A sketch that also keeps a shortlist of its hottest paths.
 pub type RankedSketch = ranked.RankedSketch
 
@@ -68,7 +71,8 @@ pub type Sketch {
     @blocks.size == old @blocks.size and @saturated.byte_size() == (old @saturated).byte_size()
   }
   // Nor can a new method make a hot path be missed, by cooling it or by ending a period early.
-  claim every method {
+  // The two that count several calls have exact claims of their own.
+  claim every method except [record_batch, record_part] {
     halves = old @calls_left == 0
     is_one_call = @calls_left == if halves { @period - 1 } else { old @calls_left - 1 }
     @period == old @period and is_one_call and every key: u64 {
@@ -144,17 +148,56 @@ pub inline fn Sketch.record(edit self, key: u64) -> u8 {
     }
   }
 
+  @record_part(key, 1)
+}
+
+// Counts several calls of a path, just as if they came one at a time, and returns the path's new
+// estimate. Apart from any halvings, it takes about as long as one call.
+pub inline fn Sketch.record_batch(edit self, key: u64, count: CallCount) -> u8 {
+  claim never panics
+  claim never allocates
+  claim never frees
+  claim terminates
+  claim result == @estimate(key)
+
+  var left = count
+  loop {
+    decreases left
+
+    part = min(left, @room())
+    estimate = @record_part(key, part)
+    if part == left { return estimate }
+    left -= part
+  }
+}
+
+// Returns how many calls can come next with no halving between them.
+internal inline fn Sketch.room(self) -> Period {
+  if @calls_left == 0 { @period } else { @calls_left }
+}
+
+// Counts calls that fit in one period, after any halving that's due.
+internal inline fn Sketch.record_part(edit self, key: u64, count: CallCount) -> u8 {
+  proved require count <= @room()
+
+  claim @is_after_part(old self, key, count) and result == @estimate(key)
+
   if @calls_left == 0 {
     @blocks.halve()
     @saturated.clear()
     @calls_left = @period
   }
 
-  @calls_left -= 1
+  @calls_left -= count
   if @saturated.has(key) { return max_estimate }
 
   place = locate(key, @blocks.size)
-  raised = @blocks.at(place.block).raise(place.columns)
+  raised = if count == 1 {
+    @blocks.at(place.block).raise(place.columns)
+  } else {
+    @blocks.at(place.block).raise_by(place.columns, u8(min(count, max_estimate)))
+  }
+
   if raised == max_estimate { @saturated.add(key) }
 
   raised
@@ -215,4 +258,23 @@ internal spec fn collide(key: u64, other: u64, row: Row, block_count: BlockCount
   place = locate(key, block_count)
   other_place = locate(other, block_count)
   place.block == other_place.block and place.columns.in_row(row) == other_place.columns.in_row(row)
+}
+
+// The rule for calls that fit in one period. The path's estimate rises by their count, and no
+// counter changes but its own, apart from the halving.
+spec fn Sketch.is_after_part(self, before: Sketch, key: u64, count: Int) -> Bool {
+  halves = before.calls_left == 0
+  raised = min((if halves { before.estimate(key) / 2 } else { before.estimate(key) }) + count, 255)
+  @blocks.size == before.blocks.size
+    and @period == before.period
+    and @calls_left == (if halves { @period } else { before.calls_left }) - count
+    and @estimate(key) == raised
+    and every other: u64 {
+      every row in 0..4 {
+        earlier = before.counter(other, row)
+        cooled = if halves { earlier / 2 } else { earlier }
+        is_shared = collide(key, other, row, @blocks.size)
+        @counter(other, row) == if is_shared { max(cooled, raised) } else { cooled }
+      }
+    }
 }

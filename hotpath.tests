@@ -163,8 +163,12 @@ fn expect_same_as_model(block_count: BlockCount, period: Period, calls: [u64]) {
     expect sketch.estimate(key) >= tally
   }
 
-  // This includes the counters that no call should have touched.
-  for at in 0..block_count {
+  expect_same_counters(sketch, model)
+}
+
+// This includes the counters that no call should have touched.
+fn expect_same_counters(sketch: Sketch, model: PlainSketch) {
+  for at in 0..sketch.blocks.size {
     line = sketch.blocks.at(at)
     for row in 0..4 {
       for column in 0..16 {
@@ -212,4 +216,60 @@ test "it agrees with the plain sketch at the default size, where the blocks are 
   var rng = random.new(1)
   calls = List.filled_by(2_000, _ => keys[rng.below(keys.size)])
   expect_same_as_model(32_768, 700, calls)
+}
+
+test "a batch raises an estimate by its count, up to the maximum" {
+  var sketch = Sketch(block_count: 1024, period: 100_000)
+  expect sketch.record_batch(1, 63) == 63
+  expect sketch.record_batch(1, 1) == 64
+  expect sketch.record_batch(1, 190) == 254
+  expect sketch.record_batch(1, 2) == 255
+  expect sketch.record_batch(2, 256) == 255
+  expect sketch.record_batch(3, 65_536) == 255
+  expect sketch.calls_left == 33_952
+}
+
+test "a halving that's due comes first, and a batch that doesn't fit is counted in parts" {
+  var sketch = Sketch(block_count: 1024, period: 100)
+  expect sketch.record_batch(1, 100) == 100 and sketch.calls_left == 0
+  expect sketch.record_batch(2, 10) == 10 and sketch.calls_left == 90
+  expect sketch.estimate(1) == 50
+  expect sketch.record_batch(2, 250) == 135 and sketch.calls_left == 40
+  expect sketch.estimate(1) == 12
+}
+
+test "a batch has 1 to 1,000,000 calls" {
+  number = each(Int.min_value(), -1, 0, 1, 1_000_000, 1_000_001, Int.max_value())
+  expect (CallCount.of(number) is none) == (number is not 1 | 1_000_000)
+}
+
+test "the largest batch runs through a thousand periods, and leaves the last halving due" {
+  var sketch = Sketch(block_count: 1024, period: 1000)
+  expect sketch.record_batch(1, 1_000_000) == 255 and sketch.calls_left == 0
+  expect sketch.record(1) == 128
+}
+
+test "a batch is halved at every call in the shortest period, and never in the longest" {
+  var shortest = Sketch(1024, period: 1), longest = Sketch(1024, period: Int.max_value())
+  expect shortest.record_batch(1, 1000) == 1
+  expect longest.record_batch(1, 1_000_000) == 255
+  expect longest.calls_left == Int.max_value() - 1_000_000
+}
+
+// With one block, most of these keys share counters.
+test "batches leave every counter as the plain sketch's single calls do" (count: u8) {
+  block_count = sim.one_of([1, 1, 2, 64])
+  period = sim.one_of([7, 254, 255, 256, 1 + Sim.below(2000)])
+  var sketch = Sketch(block_count, period), model = PlainSketch(block_count, period), total = 0
+  for _ in 0..count % 24 {
+    key = sim.one_of([0, u64.max_value(), u64(Sim.below(30))])
+    near_the_end = max(sketch.calls_left + Sim.below(3) - 1, 1)
+    calls = sim.one_of([1, 2, 1 + Sim.below(60), 254, 255, 256, 257, near_the_end])
+    expect sketch.record_batch(key, calls) == model.record_batch(key, calls)
+
+    total += calls
+    expect sketch.calls_left == (-total).floor_mod(period)
+  }
+
+  expect_same_counters(sketch, model)
 }

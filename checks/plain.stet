@@ -45,3 +45,9 @@ pub fn PlainSketch.record(edit self, key: u64) -> u8 {
 
   @estimate(key)
 }
+
+// A batch counts as that many calls.
+pub fn PlainSketch.record_batch(edit self, key: u64, count: Int) -> u8 {
+  for _ in 0..count { _ = @record(key) }
+  @estimate(key)
+}
