@@ -1,7 +1,7 @@
 // A sketch with a shortlist of its hottest paths. It's a type of its own, and not an option of
 // Sketch, so that a machine that wants no shortlist pays nothing for it.
 
-import ./hotpath { BlockCount, Period, Sketch, default_block_count }
+import ./hotpath { BlockCount, CallCount, Period, Sketch, default_block_count, max_estimate }
 import ./listings { PlaceCount }
 import ./ranking { ScoredPath }
 import ./shortlist { Shortlist }
@@ -59,15 +59,54 @@ pub inline fn RankedSketch.record(edit self, key: u64) -> u8 {
   claim never frees
   claim terminates
   claim identical(@sketch, recorded(old @sketch, key)) and result == @estimate(key)
-  claim @shortlist.is_after_call((old self).cooled(), key, result)
+  claim @shortlist.is_after_calls((old self).cooled(), key, 1, result, least_score: 0)
 
-  // This has to come first. The call may raise counters that a listed path shares, and it's the
+  @record_part(key, 1)
+}
+
+// Counts several calls of a path, and returns the path's new estimate, just as
+// `Sketch.record_batch` does.
+pub inline fn RankedSketch.record_batch(edit self, key: u64, count: CallCount) -> u8 {
+  claim never panics
+  claim never allocates
+  claim never frees
+  claim terminates
+  claim result == @estimate(key)
+
+  var left = count
+  loop {
+    decreases left
+
+    part = min(left, @sketch.room())
+    estimate = @record_part(key, part)
+    if part == left { return estimate }
+    left -= part
+  }
+}
+
+// Counts calls that fit in one period, after any halving that's due.
+inline fn RankedSketch.record_part(edit self, key: u64, count: CallCount) -> u8 {
+  proved require count <= @sketch.room()
+
+  // A score must never be below a path's calls, and a batch can take those past 255, where its
+  // estimate stops. The score that a single call gives is always enough.
+  least_score = if count == 1 { 0 } else { @most_calls_so_far(key) + u64(count) }
+
+  // This has to come next. The calls may raise counters that a listed path shares, and it's the
   // estimates from before that which decide who stays.
   if @sketch.calls_left == 0 { @shortlist.halve(@sketch) }
 
-  estimate = @sketch.record(key)
-  @shortlist.count_call(key, estimate)
+  estimate = @sketch.record_part(key, count)
+  @shortlist.count_calls(key, count, estimate, least_score)
   estimate
+}
+
+// Returns the most calls that an unlisted path can have had in the period of the next call. They
+// aren't stored, but the period, the list and an estimate below 255 each put a limit on them.
+inline fn RankedSketch.most_calls_so_far(self, key: u64) -> u64 {
+  most = min(u64(@sketch.period - @sketch.room()), @shortlist.most_calls_left_out())
+  estimate = @sketch.estimate(key)
+  if estimate < max_estimate { min(most, estimate) } else { most }
 }
 
 // Returns the next path to optimise, if there is one. That's the first in rank order that scores 64

@@ -163,8 +163,96 @@ test "a shortlist takes the memory that it reports, which is at most 64 bytes a 
   expect reported <= extra <= reported + 128
 }
 
-// A burst of calls of one path, and then some takes.
-data Burst { key: u64, calls: Int, takes: Int }
+test "a batch lists a path by its estimate, and then raises its score by the count" {
+  var paths = RankedSketch(places: 4, block_count: 1024, period: 100_000)
+  expect paths.record_batch(1, 63) == 63 and paths.pairs() == []
+  expect paths.record_batch(1, 7) == 70 and paths.pairs() == [(1, 70)]
+  expect paths.record_batch(1, 5000) == 255 and paths.pairs() == [(1, 5070)]
+  expect paths.record_batch(2, 200) == 200 and paths.pairs() == [(1, 5070), (2, 200)]
+  expect paths.takes(3) == [1, 2, none]
+
+  expect paths.record_batch(2, 6000) == 255 and paths.pairs() == [(2, 6200), (1, 5070)]
+  expect paths.take_next() is none
+}
+
+test "a batch replaces the last-ranked path by its new estimate" {
+  var paths = RankedSketch(places: 2, block_count: 1024, period: 100_000)
+  _ = paths.record_batch(1, 100)
+  _ = paths.record_batch(2, 120)
+  expect paths.takes(2) == [2, 1]
+
+  _ = paths.record_batch(3, 100)
+  expect paths.is_hot(3) and paths.score(3) is none
+  _ = paths.record_batch(3, 50)
+  expect paths.pairs() == [(3, 150), (2, 120)]
+  _ = paths.record_batch(1, 30)
+  expect paths.pairs() == [(3, 150), (1, 130)]
+  expect paths.takes(3) == [3, 1, none]
+}
+
+test "the list is halved between the parts of a batch" {
+  var paths = RankedSketch(places: 4, block_count: 1024, period: 1000)
+  _ = paths.record_batch(1, 200)
+  expect paths.take_next() == 1
+
+  _ = paths.record_batch(2, 100)
+  _ = paths.record_batch(1, 1000)
+  expect paths.pairs() == [(1, 750), (2, 50)] and paths.sketch.calls_left == 700
+  expect paths.take_next() is none
+  _ = paths.record_batch(2, 14)
+  expect paths.score(2) == 64 and paths.take_next() == 2
+}
+
+test "a path that leaves at a batch's halving can join again by that batch, and be taken again" {
+  var paths = RankedSketch(places: 1, block_count: 1024, period: 100)
+  _ = paths.record_batch(1, 100)
+  expect paths.take_next() == 1
+  _ = paths.record_batch(2, 1)
+  paths.finish_period()
+  expect paths.record_batch(1, 40) == 65 and paths.pairs() == [(1, 65)]
+  expect paths.take_next() == 1
+}
+
+// By its estimate alone, it would score 255.
+test "a path that joins on a large batch scores all of its calls" {
+  earlier = each(0, 1, 63)
+  count = each(255, 256, 5000, 1_000_000)
+  var paths = RankedSketch(places: 4, block_count: 1024, period: 2_000_000)
+  paths.call(2, times: 70)
+  paths.call(1, times: earlier)
+  expect paths.record_batch(1, count) == 255 and paths.score(1) == earlier + count
+}
+
+test "a path that replaces another scores all of its calls, or one more than that path if higher" {
+  (count, score) = each((300, 1001), (901, 1001), (902, 1002), (5000, 5100))
+  var paths = RankedSketch(places: 1, block_count: 1024, period: 100_000)
+  _ = paths.record_batch(1, 1000)
+  _ = paths.record_batch(2, 100)
+  _ = paths.record_batch(2, count)
+  expect paths.pairs() == [(2, u64(score))]
+}
+
+test "a path that was replaced at 255 comes back with no less than its calls" {
+  var paths = RankedSketch(places: 1, block_count: 1024, period: 100_000)
+  _ = paths.record_batch(1, 1000)
+  _ = paths.record_batch(2, 2000)
+  expect paths.pairs() == [(2, 2000)]
+
+  // Its own 1,000 calls are forgotten, and could have been as many as 2,000.
+  _ = paths.record_batch(1, 1500)
+  expect paths.pairs() == [(1, 3500)]
+}
+
+test "calls from before a halving don't add to the score of a batch that follows it" {
+  (count, score) = each((250, 255), (300, 300))
+  var paths = RankedSketch(places: 4, block_count: 1024, period: 1000)
+  paths.call(1, times: 60)
+  paths.finish_period()
+  expect paths.record_batch(1, count) == 255 and paths.score(1) == score
+}
+
+// A burst of calls of one path, in turn or as a batch, and then some takes.
+data Burst { key: u64, calls: Int, takes: Int, is_batch: Bool = false }
 
 // Says whether the list gives a path its due, for its calls since the last halving.
 fn RankedSketch.does_justice(self, key: u64, calls: Int, places: Int) -> Bool {
@@ -189,9 +277,20 @@ fn expect_same_as_model(
       if total % period == 0 { recent.clear() }
       total += 1
       recent.increment(burst.key)
+      if burst.is_batch { continue }
+
       expect paths.record(burst.key) == model.record(burst.key)
       expect paths.score(burst.key) == model.score(burst.key)
       taken.retain(key => paths.score(key) is not none)
+    }
+
+    if burst.is_batch {
+      expect paths.record_batch(burst.key, burst.calls)
+        == model.record_batch(burst.key, burst.calls)
+      taken.retain(key => paths.score(key) is not none)
+
+      // If a halving came, the path may have left and then joined again.
+      if (total - 1) % period < burst.calls { _ = taken.swap_remove(burst.key) }
     }
 
     for _ in 0..burst.takes {
@@ -230,4 +329,39 @@ test "it agrees with the plain shortlist when the sketch is crowded" {
   })
 
   expect_same_as_model(each(1, 7, 100), 1, each(500, 1500, 10_000), bursts)
+}
+
+test "it agrees with the plain shortlist on batches among single calls" (count: u8) {
+  bursts = List.filled_by(count % 16, _ => Burst {
+    key: sim.one_of([0, u64.max_value(), u64(Sim.below(8))]),
+    calls: sim.one_of([1, 2, 63, 64, 192, 255, 256, 1 + Sim.below(100), 1 + Sim.below(700)]),
+    takes: Sim.below(3),
+    is_batch: Sim.below(4) > 0,
+  })
+
+  period = sim.one_of([64, 100, 256, 1 + Sim.below(2000), 100_000])
+  expect_same_as_model(1 + Sim.below(6), sim.one_of([1, 64]), period, bursts)
+}
+
+test "it agrees with the plain shortlist on batches when the sketch is crowded" {
+  var rng = random.new(1)
+  bursts = List.filled_by(200, _ => Burst {
+    key: u64(rng.below(if rng.chance(0.5) { 10 } else { 80 })),
+    calls: 1 + rng.below(if rng.chance(0.1) { 600 } else { 60 }),
+    takes: Int(rng.chance(0.2)),
+    is_batch: true,
+  })
+
+  expect_same_as_model(each(1, 7, 100), 1, each(500, 1500, 10_000), bursts)
+}
+
+test "a batch of 1 does just what a single call does" {
+  var rng = random.new(1), single = RankedSketch(each(1, 3), 1, each(300, 2000))
+  var batched = copy single
+  for _ in 0..40 {
+    key = u64(rng.below(6))
+    for _ in 0..rng.below(300) { expect batched.record_batch(key, 1) == single.record(key) }
+    expect batched.take_next() == single.take_next()
+    expect batched == single
+  }
 }

@@ -1,7 +1,7 @@
 // The rules of a shortlist: which paths join and leave, and how they score. It's told the
 // estimates, and has no way to change them.
 
-import ./hotpath { Sketch, hot_estimate, max_estimate }
+import ./hotpath { CallCount, Sketch, hot_estimate, max_estimate }
 import ./listings { Listing, Listings, PlaceCount }
 import ./ranking { Ranking, ScoredPath, ranks_before }
 
@@ -62,21 +62,36 @@ pub inline fn Shortlist.last(self) -> ScoredPath {
   @ranking.overall().last
 }
 
+// A path that has had more calls than this since the last halving is sure to be listed.
+pub inline fn Shortlist.most_calls_left_out(self) -> u64 {
+  most_when_cold = u64(hot_estimate - 1)
+  if @listings.size < @place_count() { most_when_cold } else { max(@last().score, most_when_cold) }
+}
+
 // Whether a call of an unlisted path makes it replace the last-ranked one.
 spec fn Shortlist.is_replacing(self, estimate: u8) -> Bool {
   @is_full() and estimate >= 64 and (estimate > @last().score or estimate == 255)
 }
 
-// The rule for a call, which says what becomes of the called path and of every other.
-pub spec fn Shortlist.is_after_call(self, before: Shortlist, key: u64, estimate: u8) -> Bool {
+// The rule for calls of a path, which says what becomes of it and of every other.
+pub spec fn Shortlist.is_after_calls(
+  self,
+  before: Shortlist,
+  key: u64,
+  count: Int,
+  estimate: u8,
+  least_score: Int,
+) -> Bool {
   is_new = before.get(key) is none
   replaces = is_new and before.is_replacing(estimate)
   joins = is_new and estimate >= 64 and not before.is_full()
   is_scored = if before.get(key) is some(listing) {
-    @get(key) is some(now) and now.score == listing.score + 1 and now.is_taken == listing.is_taken
+    @get(key) is some(now)
+      and now.score == listing.score + count
+      and now.is_taken == listing.is_taken
   } else if joins or replaces {
     score = if joins { Int(estimate) } else { max(Int(estimate), Int(before.last().score) + 1) }
-    @get(key) is some(now) and now.score == score and not now.is_taken
+    @get(key) is some(now) and now.score == max(score, least_score) and not now.is_taken
   } else {
     @get(key) is none
   }
@@ -90,48 +105,57 @@ pub spec fn Shortlist.is_after_call(self, before: Shortlist, key: u64, estimate:
     }
 }
 
-spec fn Shortlist.has_room_to_score(self) -> Bool {
+spec fn Shortlist.has_room_to_score(self, count: Int) -> Bool {
   every key: u64 {
-    if @score(key) is some(score) { score < u64.max_value() }
+    if @score(key) is some(score) { score + count <= u64.max_value() }
   }
 }
 
-// Scores one call of a path, given the estimate that the call left it with.
-pub inline fn Shortlist.count_call(edit self, key: u64, estimate: u8) {
+// Scores calls of a path, given the estimate that they left it with. If they get it a place, it
+// starts with at least `least_score`.
+pub inline fn Shortlist.count_calls(
+  edit self,
+  key: u64,
+  count: CallCount,
+  estimate: u8,
+  least_score: u64,
+) {
   proved require estimate >= 32 or @get(key) is none
-  proved require @has_room_to_score()
+  proved require @has_room_to_score(count)
+  proved require least_score <= estimate or estimate == 255
 
-  claim @is_after_call(old self, key, estimate)
+  claim @is_after_calls(old self, key, count, estimate, least_score)
 
   // Most paths are too cold to be listed, and needn't be looked up.
   if estimate < min_listed_estimate { return }
 
   if @listings.find(key) is some(place) {
-    @listings.set_score(place, @listings.at(place).score + 1)
+    @listings.set_score(place, @listings.at(place).score + u64(count))
     @ranking.update(@listings, place)
   } else if estimate >= hot_estimate {
-    @admit(key, estimate)
+    @admit(key, max(estimate, least_score))
   }
 }
 
-// Lists a hot path, if there's a free place or it can replace the last-ranked path.
-fn Shortlist.admit(edit self, key: u64, estimate: u8) {
-  proved require estimate >= 64 and @get(key) is none
-  proved require @has_room_to_score()
+// Lists a hot path, if there's a free place or it can replace the last-ranked path. The score is
+// its estimate, or may be higher if that's at the maximum.
+fn Shortlist.admit(edit self, key: u64, score: u64) {
+  proved require score >= 64 and @get(key) is none
+  proved require @has_room_to_score(1)
 
-  claim @is_after_call(old self, key, estimate)
+  claim @is_after_calls(old self, key, 1, estimate: u8(min(score, 255)), least_score: score)
 
   if @listings.size < @place_count() {
-    @listings.push(Listing { key, score: estimate, is_taken: false })
+    @listings.push(Listing { key, score, is_taken: false })
     @ranking.update(@listings, @listings.size - 1)
     return
   }
 
   // An estimate at the maximum could stand for any number of calls, so it always wins.
   last = @last()
-  if estimate > last.score or estimate == max_estimate {
+  if score > last.score or score >= max_estimate {
     place = @listings.find(last.key) else never
-    @listings.replace(place, Listing { key, score: max(estimate, last.score + 1), is_taken: false })
+    @listings.replace(place, Listing { key, score: max(score, last.score + 1), is_taken: false })
     @ranking.update(@listings, place)
   }
 }

@@ -18,7 +18,7 @@ pub fn PlainShortlist.new(places: Int, block_count: Int, period: Int) -> PlainSh
 
 fn rank(entry: Entry) -> (Int, u64) { (-entry.score, entry.key) }
 
-pub fn PlainShortlist.record(edit self, key: u64) -> u8 {
+fn PlainShortlist.halve_if_due(edit self) {
   if @calls % @period == 0 {
     @entries = @entries.filter_map(entry => match @sketch.estimate(entry.key) / 2 {
       64..=255 => Entry { ..entry, score: entry.score / 2 }
@@ -26,11 +26,14 @@ pub fn PlainShortlist.record(edit self, key: u64) -> u8 {
       else => none
     })
   }
+}
 
-  @calls += 1
-  estimate = @sketch.record(key)
+fn PlainShortlist.count_calls(edit self, key: u64, count: Int) {
+  @halve_if_due()
+  @calls += count
+  estimate = @sketch.record_batch(key, count)
   if edit @entries.first_where(entry => entry.key == key) is some(listed) {
-    listed.score += 1
+    listed.score += count
   } else if estimate >= 64 and @entries.size < @places {
     @entries.push(Entry { key, score: estimate })
   } else if estimate >= 64 and @entries.find_max_by(rank) is some(at) {
@@ -39,8 +42,35 @@ pub fn PlainShortlist.record(edit self, key: u64) -> u8 {
       @entries[at] = Entry { key, score: max(Int(estimate), replaced + 1) }
     }
   }
+}
 
-  estimate
+pub fn PlainShortlist.record(edit self, key: u64) -> u8 {
+  @count_calls(key, 1)
+  @sketch.estimate(key)
+}
+
+pub fn PlainShortlist.record_batch(edit self, key: u64, count: Int) -> u8 {
+  fitting = min(count, @period - @calls % @period)
+  is_new = @score(key) is none or @calls % @period == 0
+  most_calls = @most_calls_so_far(key) + fitting
+  @count_calls(key, fitting)
+
+  // Rule 11 in NOTES.md outranks the ticket, if its score could be below the path's calls.
+  if is_new and edit @entries.first_where(entry => entry.key == key) is some(listed) {
+    listed.score = max(listed.score, most_calls)
+  }
+
+  if fitting < count { @record_batch(key, count - fitting) } else { @sketch.estimate(key) }
+}
+
+// The most calls that an unlisted path can have had in this period, with the rules kept so far.
+fn PlainShortlist.most_calls_so_far(self, key: u64) -> Int {
+  estimate = @sketch.estimate(key)
+  var calls = @calls % @period
+  if estimate < 255 { calls = min(calls, estimate) }
+  if @entries.size < @places { return min(calls, 63) }
+  for entry in @entries { calls = min(calls, max(entry.score, 63)) }
+  calls
 }
 
 // Every listed path in rank order, as pairs of a key and a score.
