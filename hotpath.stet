@@ -161,14 +161,15 @@ pub inline fn Sketch.record_batch(edit self, key: u64, count: CallCount) -> u8 {
   claim result == @estimate(key)
 
   var left = count
-  loop {
+  while left > @room() {
     decreases left
 
-    part = min(left, @room())
-    estimate = @record_part(key, part)
-    if part == left { return estimate }
+    part = @room()
+    _ = @record_part(key, part)
     left -= part
   }
+
+  @record_part(key, left)
 }
 
 // Returns how many calls can come next with no halving between them.

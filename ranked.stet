@@ -74,14 +74,15 @@ pub inline fn RankedSketch.record_batch(edit self, key: u64, count: CallCount) -
   claim result == @estimate(key)
 
   var left = count
-  loop {
+  while left > @sketch.room() {
     decreases left
 
-    part = min(left, @sketch.room())
-    estimate = @record_part(key, part)
-    if part == left { return estimate }
+    part = @sketch.room()
+    _ = @record_part(key, part)
     left -= part
   }
+
+  @record_part(key, left)
 }
 
 // Counts calls that fit in one period, after any halving that's due.

@@ -74,6 +74,22 @@ fn ask_plain(edit sketch: PlainSketch, key: u64) -> Answers {
   Answers { before, recorded, is_hot: recorded >= 64 }
 }
 
+// Records each run of one key as a batch, and describes the first answer that differs.
+fn find_batch_difference(edit sketch: Sketch, calls: [u64], expected: [Answers]) -> Text? {
+  var done = 0
+  for run in calls.chunks_by(key => key) {
+    before = sketch.estimate(run[0])
+    recorded = sketch.record_batch(run[0], run.size)
+    if before != expected[done].before or recorded != expected[done + run.size - 1].recorded {
+      return "a batch of {run.size} at call {done}, of key {run[0]}, went from {before} to {recorded}"
+    }
+
+    done += run.size
+  }
+
+  none
+}
+
 // Returns a description of the first answer that differs.
 fn find_difference(block_count: BlockCount, period: Period, calls: [u64]) -> Text? {
   var plain_sketch = PlainSketch(block_count, period)
@@ -92,7 +108,8 @@ fn find_difference(block_count: BlockCount, period: Period, calls: [u64]) -> Tex
     }
   }
 
-  none
+  var batched = Sketch(block_count, period)
+  find_batch_difference(edit batched, calls, expected)
 }
 
 fn main() -> u8 {
@@ -115,5 +132,6 @@ fn main() -> u8 {
   }
 
   Console.print("{compared.with_commas()} calls agree with the plain sketch, from each caller")
+  Console.print("  and so do their batches")
   0
 }
