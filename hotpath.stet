@@ -158,10 +158,11 @@ pub inline fn Sketch.record_batch(edit self, key: u64, count: CallCount) -> u8 {
   claim never allocates
   claim never frees
   claim terminates
-  claim result == @estimate(key)
+  claim identical(self, (old self).after_batch(key, count)) and result == @estimate(key)
 
   var left = count
   while left > @room() {
+    invariant identical(@after_batch(key, left), (old self).after_batch(key, count))
     decreases left
 
     part = @room()
@@ -181,6 +182,8 @@ internal inline fn Sketch.room(self) -> Period {
 internal inline fn Sketch.record_part(edit self, key: u64, count: CallCount) -> u8 {
   proved require count <= @room()
 
+  claim never panics
+  claim terminates
   claim @is_after_part(old self, key, count) and result == @estimate(key)
 
   if @calls_left == 0 {
@@ -261,9 +264,20 @@ internal spec fn collide(key: u64, other: u64, row: Row, block_count: BlockCount
   place.block == other_place.block and place.columns.in_row(row) == other_place.columns.in_row(row)
 }
 
+// The rule for a batch: first the calls that fit in the period, and then the rest as a new batch.
+// proved.stet shows that this ends just as its calls would, one at a time.
+internal spec fn Sketch.after_batch(self, key: u64, count: CallCount) -> Sketch {
+  decreases count
+
+  part = min(count, @room())
+  var sketch = self
+  _ = sketch.record_part(key, part)
+  if part == count { sketch } else { sketch.after_batch(key, count - part) }
+}
+
 // The rule for calls that fit in one period. The path's estimate rises by their count, and no
 // counter changes but its own, apart from the halving.
-spec fn Sketch.is_after_part(self, before: Sketch, key: u64, count: Int) -> Bool {
+internal spec fn Sketch.is_after_part(self, before: Sketch, key: u64, count: Int) -> Bool {
   halves = before.calls_left == 0
   raised = min((if halves { before.estimate(key) / 2 } else { before.estimate(key) }) + count, 255)
   @blocks.size == before.blocks.size

@@ -1,7 +1,7 @@
 // The laws about a whole run of calls. This file is only here for its proofs, and the package's
 // users can't import it.
 import ./block { Row }
-import ./hotpath { BlockCount, Period, RankedSketch, Sketch, collide }
+import ./hotpath { BlockCount, CallCount, Period, RankedSketch, Sketch, collide }
 
 // The exact count of a path's calls, capped at 255 and halved after each full period.
 spec fn tally(key: u64, calls: [u64], period: Period) -> Int {
@@ -14,7 +14,8 @@ spec fn tally(key: u64, calls: [u64], period: Period) -> Int {
   if last == key { min(cooled + 1, 255) } else { cooled }
 }
 
-// Recording is the only way to change a sketch, so this makes every sketch that there can be.
+// Recording is the only way to change a sketch, and a batch is like its calls (see below), so this
+// gives every estimate that there can be.
 pub fn estimate_after(calls: [u64], key: u64, block_count: BlockCount, period: Period) -> u8 {
   claim result >= tally(key, calls, period)
 
@@ -140,6 +141,93 @@ pub fn is_hot_when_alone(block_count: BlockCount, key: u64, calls: Size) -> Bool
   }
 
   sketch.is_hot(key)
+}
+
+// Whether two sketches have the same counters, and the same calls left until their next halving.
+spec fn are_alike(one: Sketch, other: Sketch) -> Bool {
+  one.byte_size() == other.byte_size()
+    and one.period == other.period
+    and one.calls_left == other.calls_left
+    and every key: u64 {
+      every row in 0..4 { one.counter(key, row) == other.counter(key, row) }
+    }
+}
+
+spec fn one_at_a_time(start: Sketch, key: u64, count: Int) -> Sketch {
+  if count <= 0 { return start }
+  var sketch = one_at_a_time(start, key, count - 1)
+  _ = sketch.record(key)
+  sketch
+}
+
+// After any run of batches, every estimate and the moment of the next halving are just as if their
+// calls had come one at a time. So the laws above hold for batches too.
+pub fn batched_and_single(take start: Sketch, batches: [(u64, CallCount)]) -> (Sketch, Sketch) {
+  claim every key: u64 { result.0.estimate(key) == result.1.estimate(key) }
+  claim are_alike(result.0, result.1)
+
+  var batched = copy start, single = start
+  for (key, count) in batches {
+    invariant are_alike(batched, single)
+
+    spec before = single
+    proof batch_is_like_calls(batched, single, key, count)
+    _ = batched.record_batch(key, count)
+    for done in 0..count {
+      invariant identical(single, one_at_a_time(before, key, done))
+
+      _ = single.record(key)
+    }
+  }
+
+  (batched, single)
+}
+
+proof fn batch_is_like_calls(batched: Sketch, single: Sketch, key: u64, count: CallCount) {
+  require are_alike(batched, single)
+
+  claim are_alike(batched.after_batch(key, count), one_at_a_time(single, key, count))
+  decreases count
+
+  part = min(count, batched.room())
+  calls_make_part(single, key, part)
+  prove are_alike(batched.after_batch(key, part), one_at_a_time(single, key, part))
+  if part < count {
+    rest = count - part
+    batch_is_like_calls(batched.after_batch(key, part), one_at_a_time(single, key, part), key, rest)
+    calls_add_up(single, key, part, rest)
+  }
+}
+
+proof fn calls_make_part(start: Sketch, key: u64, count: Int) {
+  require 1 <= count <= start.room()
+
+  claim one_at_a_time(start, key, count).is_after_part(start, key, count)
+  decreases count
+
+  if count > 1 { calls_make_part(start, key, count - 1) }
+}
+
+proof fn calls_add_up(start: Sketch, key: u64, first: Int, rest: Int) {
+  require first >= 0, rest >= 0
+
+  claim identical(
+    one_at_a_time(one_at_a_time(start, key, first), key, rest),
+    one_at_a_time(start, key, first + rest),
+  )
+
+  decreases rest
+
+  if rest > 0 { calls_add_up(start, key, first, rest - 1) }
+}
+
+// A batch of 1 does just what a single call does.
+pub fn batch_of_one(take start: Sketch, key: u64) -> ((Sketch, u8), (Sketch, u8)) {
+  claim identical(result.0, result.1)
+
+  var batched = copy start, single = start
+  (batch_estimate, estimate) = (batched.record_batch(key, 1), single.record(key))
+  ((batched, batch_estimate), (single, estimate))
 }
 
 // The rest are about a shortlist. They start from any RankedSketch, and cover takes at any moment.

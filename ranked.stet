@@ -37,6 +37,16 @@ spec fn RankedSketch.cooled(self) -> Shortlist {
   list
 }
 
+// The rule for a batch: first the calls that fit in the period, and then the rest as a new batch.
+spec fn RankedSketch.after_batch(self, key: u64, count: CallCount) -> RankedSketch {
+  decreases count
+
+  part = min(count, @sketch.room())
+  var paths = self
+  _ = paths.record_part(key, part)
+  if part == count { paths } else { paths.after_batch(key, count - part) }
+}
+
 // The size and the period are as for `Sketch.new`. The shortlist starts empty.
 pub inline fn RankedSketch.new(
   places: PlaceCount,
@@ -71,10 +81,13 @@ pub inline fn RankedSketch.record_batch(edit self, key: u64, count: CallCount) -
   claim never allocates
   claim never frees
   claim terminates
-  claim result == @estimate(key)
+  claim identical(self, (old self).after_batch(key, count)) and result == @estimate(key)
+  claim identical(@sketch, (old @sketch).after_batch(key, count))
 
   var left = count
   while left > @sketch.room() {
+    invariant identical(@after_batch(key, left), (old self).after_batch(key, count))
+    invariant identical(@sketch.after_batch(key, left), (old @sketch).after_batch(key, count))
     decreases left
 
     part = @sketch.room()
@@ -88,6 +101,13 @@ pub inline fn RankedSketch.record_batch(edit self, key: u64, count: CallCount) -
 // Counts calls that fit in one period, after any halving that's due.
 inline fn RankedSketch.record_part(edit self, key: u64, count: CallCount) -> u8 {
   proved require count <= @sketch.room()
+
+  spec due = if count == 1 { 0 } else { (old self).most_calls_so_far(key) + count }
+
+  claim never panics
+  claim terminates
+  claim identical(@sketch, (old @sketch).after_batch(key, count)) and result == @estimate(key)
+  claim @shortlist.is_after_calls((old self).cooled(), key, count, result, least_score: due)
 
   // A score must never be below a path's calls, and a batch can take those past 255, where its
   // estimate stops. The score that a single call gives is always enough.

@@ -50,17 +50,20 @@ pub fn PlainShortlist.record(edit self, key: u64) -> u8 {
 }
 
 pub fn PlainShortlist.record_batch(edit self, key: u64, count: Int) -> u8 {
-  fitting = min(count, @period - @calls % @period)
-  is_new = @score(key) is none or @calls % @period == 0
-  most_calls = @most_calls_so_far(key) + fitting
-  @count_calls(key, fitting)
+  end = @calls + count
+  while @calls < end {
+    fitting = min(end - @calls, @period - @calls % @period)
+    is_new = @score(key) is none or @calls % @period == 0
+    most_calls = @most_calls_so_far(key) + fitting
+    @count_calls(key, fitting)
 
-  // Rule 11 in NOTES.md outranks the ticket, if its score could be below the path's calls.
-  if is_new and edit @entries.first_where(entry => entry.key == key) is some(listed) {
-    listed.score = max(listed.score, most_calls)
+    // Rule 11 in NOTES.md outranks the ticket, if its score could be below the path's calls.
+    if is_new and edit @entries.first_where(entry => entry.key == key) is some(listed) {
+      listed.score = max(listed.score, most_calls)
+    }
   }
 
-  if fitting < count { @record_batch(key, count - fitting) } else { @sketch.estimate(key) }
+  @sketch.estimate(key)
 }
 
 // The most calls that an unlisted path can have had in this period, with the rules kept so far.
