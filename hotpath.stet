@@ -153,7 +153,7 @@ pub inline fn Sketch.record(edit self, key: u64) -> u8 {
 
 // Counts several calls of a path, just as if they came one at a time, and returns the path's new
 // estimate. Apart from any halvings, it takes about as long as one call.
-pub inline fn Sketch.record_batch(edit self, key: u64, count: CallCount) -> u8 {
+pub fn Sketch.record_batch(edit self, key: u64, count: CallCount) -> u8 {
   claim never panics
   claim never allocates
   claim never frees

@@ -231,11 +231,23 @@ pub fn batch_of_one(take start: Sketch, key: u64) -> ((Sketch, u8), (Sketch, u8)
 }
 
 // The rest are about a shortlist. They start from any RankedSketch, and cover takes at any moment.
-pub type Step = call(u64) | take_next
+pub type Step = call(u64) | batch(u64, CallCount) | take_next
 
-spec fn calls_of(key: u64, steps: [Step]) -> Int { steps.count(step => step == :call(key)) }
+spec fn Step.call_count(self) -> Int {
+  match self {
+    :call(_) => 1
+    :batch(_, count) => count
+    :take_next => 0
+  }
+}
 
-spec fn call_count(steps: [Step]) -> Int { steps.count(step => step is :call(_)) }
+spec fn Step.calls_of(self, key: u64) -> Int {
+  if self is :call(called) | :batch(called, _) and called == key { @call_count() } else { 0 }
+}
+
+spec fn calls_of(key: u64, steps: [Step]) -> Int { steps.sum(step => step.calls_of(key)) }
+
+spec fn call_count(steps: [Step]) -> Int { steps.sum(step => step.call_count()) }
 
 // How many calls can come with no halving between them.
 spec fn room_in(sketch: Sketch) -> Int {
@@ -251,6 +263,37 @@ spec fn is_fair(paths: RankedSketch, key: u64, calls: Int) -> Bool {
     })
 }
 
+// A batch that's too large for the period is the batch that fits, and then a batch of the rest. So
+// a law about batches that fit covers each part of any batch.
+pub fn whole_and_in_parts(
+  take start: RankedSketch,
+  key: u64,
+  count: CallCount,
+) -> (RankedSketch, RankedSketch) {
+  proved require count > room_in(start.sketch)
+
+  claim identical(result.0, result.1)
+
+  fitting = start.sketch.room()
+  var whole = copy start, in_parts = start
+  _ = whole.record_batch(key, count)
+  _ = in_parts.record_batch(key, fitting)
+  _ = in_parts.record_batch(key, count - fitting)
+  (whole, in_parts)
+}
+
+// A batch of 1 does just what a single call does, on a shortlist too.
+pub fn ranked_batch_of_one(
+  take start: RankedSketch,
+  key: u64,
+) -> ((RankedSketch, u8), (RankedSketch, u8)) {
+  claim identical(result.0, result.1)
+
+  var batched = copy start, single = start
+  (batch_estimate, estimate) = (batched.record_batch(key, 1), single.record(key))
+  ((batched, batch_estimate), (single, estimate))
+}
+
 // A busy path is never overlooked. Only the first of these calls may bring a halving.
 pub fn within_period(take start: RankedSketch, steps: [Step], key: u64) -> RankedSketch {
   proved require call_count(steps) <= room_in(start.sketch)
@@ -263,18 +306,40 @@ pub fn within_period(take start: RankedSketch, steps: [Step], key: u64) -> Ranke
     invariant call_count(steps[..at]) == 0
       or paths.sketch.calls_left == room - call_count(steps[..at])
     invariant call_count(steps[..at]) > 0 or identical(paths.sketch, (old start).sketch)
-    invariant calls_of(key, steps[..at]) <= call_count(steps[..at])
+    invariant 0 <= calls_of(key, steps[..at]) <= call_count(steps[..at])
     invariant paths.estimate(key) >= min(calls_of(key, steps[..at]), 255)
     invariant is_fair(paths, key, calls_of(key, steps[..at]))
 
     prove call_count(steps[..at + 1]) <= call_count(steps)
+    prove call_count(steps[..at + 1]) == call_count(steps[..at]) + step.call_count()
+    prove calls_of(key, steps[..at + 1]) == calls_of(key, steps[..at]) + step.calls_of(key)
+    spec calls = calls_of(key, steps[..at])
     match step {
-      :call(called) => _ = paths.record(called)
+      :call(called) => {
+        proof part_is_fair(paths, called, 1, key, calls)
+        _ = paths.record(called)
+      }
+      :batch(called, count) => {
+        proof part_is_fair(paths, called, count, key, calls)
+        _ = paths.record_batch(called, count)
+      }
       :take_next => _ = paths.take_next()
     }
   }
 
   paths
+}
+
+// Calls that fit in the period keep a path's due, given its `calls` so far in that period.
+proof fn part_is_fair(paths: RankedSketch, called: u64, count: CallCount, key: u64, calls: Int) {
+  require count <= room_in(paths.sketch), 0 <= calls <= paths.sketch.period - room_in(paths.sketch)
+  require paths.estimate(key) >= min(calls, 255), is_fair(paths, key, calls)
+
+  claim is_fair(
+    paths.after_batch(called, count),
+    key,
+    calls + if called == key { count } else { 0 },
+  )
 }
 
 // A path is taken at most once in each stay. This counts its takes until it's first off the list.
@@ -288,6 +353,13 @@ pub fn takes_in_stay(take start: RankedSketch, steps: [Step], key: u64) -> Int {
     if paths.score(key) is none { break }
     match step {
       :call(called) => _ = paths.record(called)
+      :batch(called, count) => {
+        // A path can leave at a halving and join again in the same batch, which is a new stay. A
+        // batch that doesn't fit has to be given as its parts, so that this sees each halving.
+        leaves = paths.sketch.calls_left == 0 and paths.estimate(key) / 2 < 32
+        if leaves or count > paths.sketch.room() { break }
+        _ = paths.record_batch(called, count)
+      }
       :take_next => takes += Int(paths.take_next() == key)
     }
   }
@@ -305,6 +377,10 @@ pub fn side_by_side(take start: RankedSketch, steps: [Step]) -> (Sketch, Sketch)
       :call(called) => {
         _ = paths.record(called)
         _ = alone.record(called)
+      }
+      :batch(called, count) => {
+        _ = paths.record_batch(called, count)
+        _ = alone.record_batch(called, count)
       }
       :take_next => _ = paths.take_next()
     }

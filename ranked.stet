@@ -38,7 +38,7 @@ spec fn RankedSketch.cooled(self) -> Shortlist {
 }
 
 // The rule for a batch: first the calls that fit in the period, and then the rest as a new batch.
-spec fn RankedSketch.after_batch(self, key: u64, count: CallCount) -> RankedSketch {
+internal spec fn RankedSketch.after_batch(self, key: u64, count: CallCount) -> RankedSketch {
   decreases count
 
   part = min(count, @sketch.room())
@@ -76,7 +76,7 @@ pub inline fn RankedSketch.record(edit self, key: u64) -> u8 {
 
 // Counts several calls of a path, and returns the path's new estimate, just as
 // `Sketch.record_batch` does.
-pub inline fn RankedSketch.record_batch(edit self, key: u64, count: CallCount) -> u8 {
+pub fn RankedSketch.record_batch(edit self, key: u64, count: CallCount) -> u8 {
   claim never panics
   claim never allocates
   claim never frees
