@@ -168,6 +168,7 @@ pub fn batched_and_single(take start: Sketch, batches: [(u64, CallCount)]) -> (S
 
   var batched = copy start, single = start
   for (key, count) in batches {
+    // Equal estimates wouldn't be enough, since a counter that isn't the lowest can matter later.
     invariant are_alike(batched, single)
 
     spec before = single
