@@ -23,6 +23,7 @@ Add it to your program with `stet add PATH/TO/THIS/FOLDER vm/hotpath`, and then:
 | `Sketch()` | Makes a sketch of 2 MiB that halves every 1,048,576 calls. |
 | `Sketch(block_count: 1024, period: 50_000)` | Chooses the size, in blocks of 64 bytes, and the calls between halvings. Without a period, it's 32 calls for each block, and at least 128. |
 | `record(key)` | Counts a call, and returns the path's new estimate, from 1 to `max_estimate`, which is 255. |
+| `record_batch(key, count)` | Counts 1 to 1,000,000 calls at once, and returns the path's new estimate. |
 | `estimate(key)` | Returns the estimate, and counts nothing. |
 | `is_hot(key)` | Says whether the estimate is at least `hot_estimate`, which is 64. |
 | `byte_size()` | Returns the memory that the counters take. A cache adds at most 8 KiB. See Memory, below. |
@@ -32,6 +33,20 @@ demo/main.stet is a small machine that makes keys from its call sites, and whose
 it runs. It uses a shortlist to choose what to optimise:
 
     stet build demo/main.stet -o tmp/demo && tmp/demo
+
+## Several calls at once
+When a loop reports its turns, or one sample stands for many calls, record them as a batch:
+
+    var sketch = Sketch(block_count: 1024, period: 100)
+    _ = sketch.record_batch(1, 100)  // This returns 100, and ends the period.
+    _ = sketch.record_batch(2, 10)  // Key 1 is halved to 50 first.
+    estimate = sketch.record_batch(2, 250)  // It's 135, since two more halvings came on the way.
+
+Every estimate, and the moment of the next halving, is then just as if the calls had come one at a
+time. A batch that's too large for the period's remaining calls is counted in parts: first those that
+fit, and then the rest as a new batch. Halvings aside, it takes about as long as one call, whatever
+its count. A count outside 1 to 1,000,000 panics, so skip a loop that made no turns, split a longer
+one, or check the number with `CallCount.of(n)`.
 
 ## A shortlist of the hottest paths
 A `RankedSketch` also says which paths to optimise first, and remembers which it has offered. Its
@@ -46,19 +61,24 @@ estimates are just those of a `Sketch`, which has no shortlist and pays nothing 
 | Call | What it does |
 |-|-|
 | `RankedSketch(places: 4096)` | Makes a sketch with an empty shortlist of 1 to 65,536 places. It takes `block_count` and `period` too. |
-| `record(key)`, `estimate(key)`, `is_hot(key)` | Are as above. |
+| `record(key)`, `record_batch(key, count)`, `estimate(key)`, `is_hot(key)` | Are as above. |
 | `hottest(count)` | Returns the first `count` paths in rank order, each with a `key` and a `score`, or fewer if fewer are listed. It sorts a copy of the list, so it's for an occasional report. |
 | `score(key)` | Returns a path's score, or none if it isn't listed. |
 | `take_next()` | Returns the first path in rank order that scores 64 or more and hasn't been taken since it joined, or none. The path stays listed, and keeps scoring. |
 | `byte_size()` | Returns the memory that the counters and the places take. |
 | `sketch` | Is the `Sketch` inside, to read its `period` and `calls_left`. |
 
-Only `record` counts as a call. Paths rank by score, highest first, and then by key, smallest first.
-A score goes past 255. After a call has been counted, the path's new estimate decides:
-- A listed path's score rises by one.
+Only `record` and `record_batch` count calls. Paths rank by score, highest first, and then by key,
+smallest first. A score goes past 255. After a call, or each part of a batch, has been counted, the
+path's new estimate decides:
+- A listed path's score rises by one, or by the count.
 - An unlisted path that's hot joins in a free place, with its estimate as its score.
 - With no free place, it replaces the last-ranked path if its estimate is above that path's score,
   or is 255. It scores its estimate or the replaced score plus one, whichever is higher.
+- A score is never below the path's calls since the last halving. So **a path that a batch lists can
+  start above 255**, as a new path does at 5,000 after a batch of 5,000. It scores at least the count
+  plus the most calls that it can have had before. That's the lowest of the period's calls so far, its
+  earlier estimate unless that's 255, and 63, or in a full list the last-ranked score if it's higher.
 
 At a halving, each listed path's halved estimate decides. From 64 up, its score is halved. From 32
 to 63, that estimate becomes its score, so a path that hovers around hot isn't offered again every
@@ -135,6 +155,8 @@ These cases are slower:
 - A development build, such as `stet run` makes, has no vectors, and a call takes about 500 ns.
 - **JavaScript has none either, and a call takes about 2,000 ns.** Build for Wasm instead.
 - The call that begins a period takes about 50 µs, since it halves the whole sketch.
+- **A batch does every halving that its calls would.** With the default period and size that's at
+  most one. With that size and a period of 1, a batch of 1,000,000 took 85 s.
 - The first call can take 0.5 ms, while Linux clears the huge page.
 - With about 2,000 paths at 255, called in a random order, the cache hits only half of the time. A
   call is then no faster than it was before tuning.
@@ -165,7 +187,7 @@ This checks each estimate of 100 million calls over a million paths, with the de
 ## What's proved
 These hold for every key, size, period and run of calls, and cover the vector code and the cache. A
 *tally* is the exact count of a path's calls, capped at 255 and halved at the same moments. The first
-six are in proved.stet.
+eight are in proved.stet.
 - An estimate is never below the tally, so a path whose tally is 64 or more is hot.
 - An estimate equals the tally, unless each of the path's four counters is shared with some other
   path that has been called.
@@ -173,6 +195,9 @@ six are in proved.stet.
 - A path that gets 128 calls in one period is hot all through the next.
 - With the default period, at any size, a path that gets every call is hot from its 64th call on.
 - A path is cold from the second halving on, if it has a counter that no later call reaches.
+- After any run of batches, every estimate and the moment of the next halving are just as if their
+  calls had come one at a time. So the laws above hold for batches too.
+- A batch of 1 does just what a single call does.
 - An estimate is the lowest of the path's four counters, which are in one block of 64.
 - A call raises only the lowest of its path's counters, by one, and never past 255. It leaves every
   other counter of every block as it was, apart from the halving.
@@ -180,50 +205,56 @@ six are in proved.stet.
   neighbours hold.
 - The cache is never stale: each path in it has an estimate of 255.
 - The cache has at most 1,024 slots of 8 bytes. The numbers of blocks and of slots never change.
-- Making a sketch, `record`, `estimate` and `is_hot` always finish and never panic. The compiler also
-  checks that the last three never allocate, in this package's own native build.
+- Making a sketch, `record`, `record_batch`, `estimate` and `is_hot` always finish and never panic.
+  The compiler also checks that the last four never allocate, in this package's own native build.
 
-These hold for a shortlist of any size, with takes at any moment. The first three are in proved.stet.
+These hold for a shortlist of any size, with batches and takes at any moment. The first four are in
+proved.stet.
 - A listed path's score is at least its number of calls since the last halving. If a path has had 64
   or more such calls and isn't listed, the list is full, and every score in it is at least that number.
 - A path is taken at most once in each stay.
 - A shortlist never changes an estimate, or when a halving comes.
+- A batch of 1 does just what a single call does, and a batch that doesn't fit just what its parts do.
 - A path is listed at most once, and is only taken while it's hot.
-- Each call, halving and take changes the list just as the rules above say, and a take gives the
-  right path.
+- Each call, batch, halving and take changes the list just as the rules above say, and a take gives
+  the right path. The exception is a path that a batch lists at an estimate of 255. Its score is proved
+  to be high enough, but that it's no higher than the rule says is only tested.
 - No score wraps or stops, even in the longest period.
 - `hottest` returns the first paths in rank order, with their scores.
-- Making one, `record`, `take_next`, `score` and `hottest` always finish and never panic. The compiler
-  also checks that the middle three never allocate.
+- Making one, `record`, `record_batch`, `take_next`, `score` and `hottest` always finish and never
+  panic. The compiler also checks that the middle four never allocate.
 
 The proofs stop here:
 - They're about values in the source. They don't see how those lie in memory, or the machine code.
 - They'd hold for any hash, even one that gave all paths the same counters.
-- The laws about a run of calls take `record` to be the only way to change a sketch, as it is today.
-  A new method that lowered an estimate or ended a period early would be refused, but not one that
-  only raised estimates too far. Likewise, a shortlist's laws are about `record` and `take_next`.
+- The laws about a run of calls take `record` and `record_batch` to be the only ways to change a
+  sketch, as they are today. A new method that lowered an estimate or ended a period early would be
+  refused, but not one that only raised estimates too far. Likewise, a shortlist's laws are about
+  those two and `take_next`.
 
 ## What's only tested
 | What | How |
 |-|-|
 | A block takes 64 bytes, and a sketch takes what Memory says | The tests count the bytes that the heap is asked for, at sizes from 1 to 200,000 blocks. |
 | A block lies on one cache line | test/cache_lines.sh has valgrind trace the addresses that an optimised program reads, with each of Stet's two runtimes. It tries every size up to 130 blocks and 11 more up to 65,536, new, copied and in reused memory. Without valgrind, it's skipped. |
-| The optimised code gives the answers of a plain, slow sketch (checks/plain.stet) | test/agreement.sh compares each answer of over 50 million calls, at 11 sizes and 9 periods, from an ordinary caller and from a `simd fn`. It also runs the tests optimised, and they compare every counter. test/full_size.sh compares each of its answers too. |
+| The optimised code gives the answers of a plain, slow sketch (checks/plain.stet) | test/agreement.sh compares each answer of over 50 million calls, at 11 sizes and 9 periods, from an ordinary caller, from a `simd fn` and as batches. It also runs the tests optimised, and they compare every counter. test/full_size.sh compares each of its answers too. |
 | The hash spreads keys well, so collisions are rare | The tests try regular keys, and test/full_size.sh limits the estimates that run high. |
 | A hundred million calls take seconds | test/full_size.sh fails if even its quickest batch is too slow to finish in 10 s, as it is with no vectors. test/full_size_min.sh does the same for a `--min` build. |
 | No kind of call grows much slower | test/instructions.sh allows 200 instructions a call, in a plain build and a `--min` one. They take 30 to 85, or about 125 without AVX2. Without valgrind, it's skipped. |
+| A batch takes about as long as a call | test/batch_instructions.sh allows twice a call's instructions, for counts from 1 to 1,000,000, with a shortlist and without. They take up to 1.5 times. Without valgrind, it's skipped. |
 | A shortlist takes what Memory says | The tests count the bytes that the heap is asked for, from 1 to 65,536 places. |
-| The optimised shortlist gives the answers of a plain, slow one (checks/plain_shortlist.stet) | The tests compare them with up to 100 places, and test/agreement.sh runs those optimised. At full size, test/shortlist.sh checks the scores against exact counts. |
+| The optimised shortlist gives the answers of a plain, slow one (checks/plain_shortlist.stet) | The tests compare them with up to 100 places, on calls and on batches, and test/agreement.sh runs those optimised. At full size, test/shortlist.sh checks the scores against exact counts. |
 | A hundred million calls with a shortlist take seconds | test/shortlist.sh fails at a pace of 15 s, or 20 with the long period. test/shortlist_worst.sh tries a `--min` build, and allows the overrun sketch 75 s. |
 
 `stet test --scripts` runs them all. The scripts only check the code for the processor that they run
 on, which so far has had AVX2. checks/agreement.stet has also passed by hand on the code for a
-processor without AVX2, in Wasm and, with 2 million calls, in JavaScript. The code for arm64 builds,
-but has never been run. Nothing checks the huge page, or the times under Speed.
+processor without AVX2, in Wasm and, with 2 million calls, in JavaScript, but that was before batches
+were added. The code for arm64 builds, but has never been run. Nothing checks the huge page, or the
+times under Speed.
 
 ## What's checked at run time
 A size or period below 1 is the caller's mistake, and panics where it's passed. So is a number of
-places outside 1 to 65,536, or a negative count for `hottest`. `BlockCount.of(n)`, `Period.of(n)` and
-`PlaceCount.of(n)` check a number from outside. A size that doesn't fit in memory ends the program,
-and not always at creation: Linux only supplies a page when it's first used, which for most pages of
-a huge sketch is the first halving.
+places outside 1 to 65,536, a batch's count outside 1 to 1,000,000, or a negative count for `hottest`.
+`BlockCount.of(n)`, `Period.of(n)`, `PlaceCount.of(n)` and `CallCount.of(n)` check a number from
+outside. A size that doesn't fit in memory ends the program, and not always at creation: Linux only
+supplies a page when it's first used, which for most pages of a huge sketch is the first halving.
