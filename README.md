@@ -185,18 +185,19 @@ This checks each estimate of 100 million calls over a million paths, with the de
 | A few favourites, which change | 0 | 0.5% | 31 |
 
 ## What's proved
-These hold for every key, size, period and run of calls, and cover the vector code and the cache. A
-*tally* is the exact count of a path's calls, capped at 255 and halved at the same moments. The first
-eight are in proved.stet.
+These hold for a `Sketch`, with every key, size, period and run of calls that it accepts. They cover
+the vector code and the cache. A *tally* is the exact count of a path's calls, capped at 255 and
+halved at the same moments. The rules about a whole run of calls are in proved.stet.
 - An estimate is never below the tally, so a path whose tally is 64 or more is hot.
 - An estimate equals the tally, unless each of the path's four counters is shared with some other
   path that has been called.
 - A path is hot by its 64th call in a period, whatever other calls come in between.
 - A path that gets 128 calls in one period is hot all through the next.
 - With the default period, at any size, a path that gets every call is hot from its 64th call on.
-- A path is cold from the second halving on, if it has a counter that no later call reaches.
+- A path that's no longer called is cold after two halvings, unless each of its four counters is
+  shared with a path that's still called.
 - After any run of batches, every estimate and the moment of the next halving are just as if their
-  calls had come one at a time. So the laws above hold for batches too.
+  calls had come one at a time. So the rules above hold for batches too.
 - A batch of 1 does just what a single call does.
 - An estimate is the lowest of the path's four counters, which are in one block of 64.
 - A call raises only the lowest of its path's counters, by one, and never past 255. It leaves every
@@ -205,32 +206,38 @@ eight are in proved.stet.
   neighbours hold.
 - The cache is never stale: each path in it has an estimate of 255.
 - The cache has at most 1,024 slots of 8 bytes. The numbers of blocks and of slots never change.
-- Making a sketch, `record`, `record_batch`, `estimate` and `is_hot` always finish and never panic.
-  The compiler also checks that the last four never allocate, in this package's own native build.
+- Making a sketch, `record`, `record_batch`, `estimate` and `is_hot` always finish and never panic,
+  given valid arguments and enough memory. See What's checked at run time, below.
 
-These hold for a shortlist of any size, with batches and takes at any moment. The first four are in
-proved.stet.
+These hold for a shortlist of any size, with batches and takes at any moment.
 - A listed path's score is at least its number of calls since the last halving. If a path has had 64
   or more such calls and isn't listed, the list is full, and every score in it is at least that number.
-- A path is taken at most once in each stay.
+- A path is never on the list twice.
+- A path is only taken while it's hot, and isn't taken again unless it has left the list and rejoined.
 - A shortlist never changes an estimate, or when a halving comes.
-- A batch of 1 does just what a single call does, and a batch that doesn't fit just what its parts do.
-- A path is listed at most once, and is only taken while it's hot.
-- Each call, batch, halving and take changes the list just as the rules above say, and a take gives
-  the right path. The exception is a path that a batch lists at an estimate of 255. Its score is proved
-  to be high enough, but that it's no higher than the rule says is only tested.
+- A batch of 1 does just what a single call does. A batch that's too large for the period's remaining
+  calls does just what two would: one of the calls that fit, and then one of the rest.
+- Each call, batch, halving and take changes the list just as the section on shortlists says, and a
+  take gives the right path. There's one exception: when a batch lists a path at an estimate of 255,
+  its exact first score is only tested. That score is still proved to be at least the path's calls
+  since the last halving.
 - No score wraps or stops, even in the longest period.
 - `hottest` returns the first paths in rank order, with their scores.
-- Making one, `record`, `record_batch`, `take_next`, `score` and `hottest` always finish and never
-  panic. The compiler also checks that the middle four never allocate.
+- Making a `RankedSketch`, `record`, `record_batch`, `take_next`, `score` and `hottest` always finish
+  and never panic, again given valid arguments and enough memory.
+
+The compiler also checks, in this package's own native build, that `record`, `record_batch`,
+`take_next`, `score` and a `Sketch`'s `estimate` and `is_hot` never allocate.
 
 The proofs stop here:
 - They're about values in the source. They don't see how those lie in memory, or the machine code.
 - They'd hold for any hash, even one that gave all paths the same counters.
-- The laws about a run of calls take `record` and `record_batch` to be the only ways to change a
-  sketch, as they are today. A new method that lowered an estimate or ended a period early would be
-  refused, but not one that only raised estimates too far. Likewise, a shortlist's laws are about
-  those two and `take_next`.
+- They don't say that a score is close to the path's calls, so the first path in rank order needn't
+  be the busiest. Nor does a batch always leave the scores that its calls would, one at a time.
+- That a `RankedSketch`'s `is_hot` gives the same answer as a `Sketch`'s is only tested.
+- They take `record`, `record_batch` and `take_next` to be the only ways to change a sketch, as they
+  are today. A new method of `Sketch` that lowered an estimate or ended a period early would be
+  refused, but not one that raised estimates too far, nor one that emptied a `RankedSketch`.
 
 ## What's only tested
 | What | How |
