@@ -65,3 +65,42 @@ All of it was from separate programs that add the package.
 - Three slips in a scratch copy left all 162 claims proved: `RankedSketch.is_hot` true from an
   estimate of 1, a batch's new score ignoring the limit that the list gives, and a new method that
   empties a `RankedSketch`. README.md already named the second gap, and now names all three.
+
+## 2027-01-06, a second review, at d7506fd
+No new bug was found, and no wrong answer.
+
+**The bug above is still open, and reaches further.** Its program fails the same way when the package
+comes from `stet publish`. `stet release --lib c` also fails for a library that wraps a `RankedSketch`,
+on lines 183, 217 and 218. The package's own `stet release` and `stet publish` pass, so neither shows it.
+
+### For the owner to decide
+1. **One sample is enough to get a path offered.** Take the ticket's sample that stands for 1,000
+   calls, a default sketch, 65,536 places, and a take after each batch. For 100 million calls spread
+   evenly over a million paths, 99,718 of the 100,000 samples gave a path to optimise. With batches of
+   1, no take gave one. Over 1,000 paths, samples gave 8,370 offers, and batches of 1 gave 1,000. This
+   follows the rules, but README.md suggests samples and doesn't warn of it.
+2. **On a shortlist, larger batches can take 10 to 25 times as long, since they make more paths hot.**
+   Over a million equally likely paths, with no halving, a call took 13 ns. A batch of 64 took 124 ns
+   with 4,096 places, and 281 ns with 65,536. That's about what README.md gives for single calls that
+   replace a path. With 3,000 paths that were all listed, every count took 60 to 70 ns, as a call did.
+3. **A wrapper for Python can't use `BlockCount`, `PlaceCount` or `ScoredPath` in an `export fn`.**
+   `stet build --lib python` says that each "isn't pub, or is in a private module". It builds with
+   `Int` and tuples in their place. Builds for C, JavaScript and Wasm accept all three.
+
+### What was tried
+- Copies of 20 shortlists, of their inner sketches and of `hottest`'s answer: changing a copy left the
+  original alone. Sketches made or copied on other threads, or returned from `tasks.isolated`, gave the
+  same answers. Eight tasks that shared one shortlist lost no call, and got 500 offers for 500 paths.
+- Libraries for C, JavaScript and Wasm agreed on 105,000 calls and batches, with takes and copies, at 1
+  to 98,304 blocks. Valgrind found no bad access or leak in the one for C.
+- Sketches of 2 and 4 GiB gave exact estimates for a million paths, before and after a halving. One of
+  1 GiB ran high for one path, as a model in Python did. Sizes of 2^37 and 2^56 blocks stopped for lack
+  of memory, and so did six from 2 GiB up in Wasm. None wrapped around to a small sketch.
+- Callers of `Sketch` with `must not panic`, or with claims of their own, were released, and so was a
+  library for C. A released bench/main.stet printed the same answers as a plain build, and was as fast.
+- README.md's advice held: a load made to crowd the list used at most 5/8 of "one place for every 16
+  calls", unused places cost no time, and a path can turn hot with a period of 33 but not of 32.
+- A call over a million paths took 7 to 25 ns at some times, and 40 to 100 at others, in the same
+  programs. A loop in C slowed at the same times, though less, so that's probably the shared machine.
+- Builds for arm64 and RISC-V passed, but weren't run. The runtimes for macOS and Windows aren't
+  installed, so those weren't tried.
