@@ -213,9 +213,10 @@ pub fn Sketch.estimate(self, key: u64) -> u8 {
   claim never allocates
   claim terminates
 
-  // It's the lowest of the path's four counters.
-  claim every row in 0..4 { result <= @counter(key, row) }
-  claim any row in 0..4 { result == @counter(key, row) }
+  // It's the lowest of the path's four counters. Don't say this with `every` and `any`. That's
+  // proved here, but not in the release of a program that uses a shortlist (test/users.sh).
+  claim result
+    == min(min(@counter(key, 0), @counter(key, 1)), min(@counter(key, 2), @counter(key, 3)))
 
   place = locate(key, @blocks.size)
   @blocks.at(place.block).lowest(place.columns)
