@@ -87,4 +87,18 @@ else
   failed "it wasn't built"
 fi
 
+# A wrapper for any language can take and return each public type, including any that's added later.
+new_library every_type <<'END'
+import vm/hotpath
+END
+for type in $(sed -En 's/^pub (type|data) ([A-Za-z]+).*/\2/p' "$package/hotpath.stet"); do
+  passed=hotpath.$type
+  case $type in
+    # Stet only gives a host a type with private fields inside one of the wrapper's own.
+    Sketch | RankedSketch) passed=Wrapped$type && echo "pub type $passed { inner: hotpath.$type }" ;;
+  esac
+  echo "export fn pass_$(echo "$type" | tr A-Z a-z)(take x: $passed) -> List<$passed> { [x] }"
+done >>every_type.stet
+expect_output "quietly stet check every_type.stet --lib c,python,rust,go,js,wasm,swift,kotlin >&2" ""
+
 exit $status
