@@ -6,12 +6,11 @@
 // of just 2 MiB gets none. One that's 4 KiB shorter does. Elsewhere the split just gains nothing.
 
 import ./block { Block }
+import ./hotpath { BlockCount }
 
 const blocks_per_huge_page = 32_768
 const blocks_per_small_page = 64
 const max_spare_blocks = 5
-
-pub type BlockCount = Size where it >= 1
 
 pub type Blocks { pub readonly size: BlockCount, most: List<Block>, rest: List<Block> }
   where size <= most.size + rest.size <= size + max_spare_blocks

@@ -11,9 +11,7 @@ must not panic
 import splitmix
 import ./block { Columns, Row }
 import ./blocks { Blocks }
-import ./listings
 import ./ranked
-import ./ranking
 import ./saturated { Saturated }
 
 // An estimate stops here.
@@ -24,7 +22,7 @@ pub const max_estimate: u8 = block.max_count
 pub const hot_estimate: u8 = 64
 
 // A sketch's size, in blocks of 64 bytes.
-pub type BlockCount = blocks.BlockCount
+pub type BlockCount = Size where it >= 1
 
 // These take 2 MiB, which is enough for a million paths.
 pub const default_block_count = 32_768
@@ -45,11 +43,13 @@ pub type CallCount = Int where 1 <= it <= 1_000_000
 // A sketch that also keeps a shortlist of its hottest paths.
 pub type RankedSketch = ranked.RankedSketch
 
+internal const max_place_count = 65_536
+
 // A shortlist's size, from 1 to 65,536.
-pub type PlaceCount = listings.PlaceCount
+pub type PlaceCount = Int where 1 <= it <= max_place_count
 
 // A listed path's key and score.
-pub type ScoredPath = ranking.ScoredPath
+pub data ScoredPath { key: u64, score: u64 }
 
 pub type Sketch {
   blocks: Blocks,

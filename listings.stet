@@ -4,10 +4,7 @@
 // highest place down, so a walk along a chain always ends.
 
 import splitmix
-
-pub const max_place_count = 65_536
-
-pub type PlaceCount = Int where 1 <= it <= max_place_count
+import ./hotpath { PlaceCount, max_place_count }
 
 pub data Listing { key: u64, score: u64, is_taken: Bool }
 

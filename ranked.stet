@@ -1,9 +1,9 @@
 // A sketch with a shortlist of its hottest paths. It's a type of its own, and not an option of
 // Sketch, so that a machine that wants no shortlist pays nothing for it.
 
-import ./hotpath { BlockCount, CallCount, Period, Sketch, default_block_count, max_estimate }
-import ./listings { PlaceCount }
-import ./ranking { ScoredPath }
+import ./hotpath {
+  BlockCount, CallCount, Period, PlaceCount, ScoredPath, Sketch, default_block_count, max_estimate,
+}
 import ./shortlist { Shortlist }
 
 // A place takes 24 bytes for its path, 4 for a bucket and 32 in the ranking.

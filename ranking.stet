@@ -4,9 +4,8 @@
 // the two winners among its own path and all those below it, so place 0 has the answers. No path
 // ever has to move, and a change only climbs for as long as it alters a winner.
 
-import ./listings { Listing, Listings, PlaceCount }
-
-pub data ScoredPath { key: u64, score: u64 }
+import ./hotpath { PlaceCount, ScoredPath }
+import ./listings { Listing, Listings }
 
 pub inline fn scored(listing: Listing) -> ScoredPath {
   ScoredPath { key: listing.key, score: listing.score }

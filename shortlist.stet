@@ -1,9 +1,9 @@
 // The rules of a shortlist: which paths join and leave, and how they score. It's told the
 // estimates, and has no way to change them.
 
-import ./hotpath { CallCount, Sketch, hot_estimate, max_estimate }
-import ./listings { Listing, Listings, PlaceCount }
-import ./ranking { Ranking, ScoredPath, ranks_before }
+import ./hotpath { CallCount, PlaceCount, ScoredPath, Sketch, hot_estimate, max_estimate }
+import ./listings { Listing, Listings }
+import ./ranking { Ranking, ranks_before }
 
 // A listed path stays for as long as a halving leaves it this estimate.
 const min_listed_estimate: u8 = 32
