@@ -91,12 +91,23 @@ the period is enough for any load. Unused places cost no time.
 
 **With too few places, scores run high and paths are offered repeatedly.** Busy paths keep replacing
 each other, and each starts from the score of the one that it replaced, as a path that hasn't been
-taken. If `hottest(places)` fills every place, try more. In 100 million calls of a skewed load, with
-a take after every 50, at most 3,447 paths wanted a place at once:
+taken. If `hottest(places)` fills every place, try more. If it doesn't, and paths are still offered
+repeatedly, the period is too short (see below). In 100 million calls of a skewed load, with a take
+after every 50, at most 3,447 paths wanted a place at once:
 
 | Places | 64 | 256 | 1,024 | 4,096 or more |
 |-|-|-|-|-|
 | Takes that gave a path | 1,748,838 | 991,355 | 42,539 | 28,021 |
+
+### The period, when batches are large
+**A long loop is offered again at every turn if it cools off the list between its turns,** and more
+places don't help. However large its batch, a path's estimate stops at 255, so it leaves by its third
+halving with no call, collisions aside. Other loops' large batches soon bring those halvings.
+
+So **make the period at least as long as a round:** the most calls, of all paths together, from the
+start of one of a loop's batches to the start of its next. A loop that reports 64 or more each time
+then stays listed. Five loops that take turns to report 1,000,000 calls need a period of 5,000,000.
+In 500 batches, with a take after each, that gives five offers, where the default period gives 500.
 
 ## How it works
 It's a count-min sketch. SplitMix64's mixer hashes the key, which picks a block of 64 one-byte

@@ -251,6 +251,43 @@ test "calls from before a halving don't add to the score of a batch that follows
   expect paths.record_batch(1, count) == 255 and paths.score(1) == score
 }
 
+// Loops take turns to report their counts, with a take after each. Returns how many gave a path.
+fn RankedSketch.offers(edit self, counts: [CallCount], rounds: Int) -> Int {
+  var offers = 0
+  for _ in 0..rounds {
+    for at, count in counts {
+      _ = @record_batch(u64(at + 1), count)
+      offers += Int(@take_next() is not none)
+    }
+  }
+
+  offers
+}
+
+test "long loops are offered at every turn, unless the period is as long as their round" {
+  (period, offers): (Period?, Int) = each((none, 500), (5_000_000, 5))
+  var paths = RankedSketch(places: 4096, period: period)
+  expect paths.offers([1_000_000; 5], rounds: 100) == offers
+}
+
+test "each loop is offered just once if the period is at least a round" (loops: u8) {
+  counts: List<CallCount> =
+    List.filled_by(1 + loops % 8, _ => { sim.one_of([64, 65, 1_000_000, 64 + Sim.below(1000)]) })
+
+  period = counts.sum() + sim.one_of([0, 1, Sim.below(1000)])
+  var paths = RankedSketch(places: 8, block_count: 64, period: period)
+  expect paths.offers(counts, rounds: 20) == counts.size
+}
+
+test "however large its batch, a path leaves at its third halving with no call" {
+  var paths = RankedSketch(places: 4, block_count: 64, period: 1_000_000)
+  _ = paths.record_batch(1, 1_000_000)
+  for halvings in 1..=3 {
+    _ = paths.record_batch(2, 1_000_000)
+    expect (paths.score(1) is none) == (halvings == 3)
+  }
+}
+
 // A burst of calls of one path, in turn or as a batch, and then some takes.
 data Burst { key: u64, calls: Int, takes: Int, is_batch: Bool = false }
 
