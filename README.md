@@ -35,7 +35,7 @@ it runs. It uses a shortlist to choose what to optimise:
     stet build demo/main.stet -o tmp/demo && tmp/demo
 
 ## Several calls at once
-When a loop reports its turns, or one sample stands for many calls, record them as a batch:
+When a loop reports its turns, record them as a batch:
 
     var sketch = Sketch(block_count: 1024, period: 100)
     _ = sketch.record_batch(1, 100)  // This returns 100, and ends the period.
@@ -47,6 +47,11 @@ time. A batch that's too large for the period's remaining calls is counted in pa
 fit, and then the rest as a new batch. Halvings aside, it takes about as long as one call, whatever
 its count. A count outside 1 to 1,000,000 panics, so skip a loop that made no turns, split a longer
 one, or check the number with `CallCount.of(n)`.
+
+**Any batch of 64 or more that fits in the period makes its path hot at once.** So don't record a
+sample as a batch of the calls that it stands for, or a path that was seen just once is offered for
+optimising. **A machine that samples should count each sample as one call,** with `record`. A path is
+then hot by its 64th sample in a period, and the period is a number of samples too.
 
 ## A shortlist of the hottest paths
 A `RankedSketch` also says which paths to optimise first, and remembers which it has offered. Its

@@ -288,6 +288,12 @@ test "however large its batch, a path leaves at its third halving with no call" 
   }
 }
 
+test "one batch of 64 or more gets a path offered, and a smaller one doesn't" {
+  (count, offers) = each((1000, 1000), (64, 1000), (63, 0), (1, 0))
+  var paths = RankedSketch(places: 4096)
+  expect paths.offers(List.filled(1000, count), rounds: 1) == offers
+}
+
 // A burst of calls of one path, in turn or as a batch, and then some takes.
 data Burst { key: u64, calls: Int, takes: Int, is_batch: Bool = false }
 
