@@ -36,8 +36,9 @@
 16. A batch counts as that many calls, in all of these rules. After it, every estimate, and the
     moment of the next halving, is just as if its calls had been recorded one at a time.
 17. A batch of 1 does just what a single call does.
-18. Halvings aside, a batch takes about as long as a single call, whatever its count. It never
-    allocates, and a single call is no slower for it.
+18. Halvings aside, a batch takes about as long as a single call that makes the same change to the
+    list, or with no shortlist, as any single call. It never allocates, and a single call is no
+    slower for it.
 
 ## Other rules
 - "Recent" is counted in calls. The package reads no clock, so a machine that sits idle finds the

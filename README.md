@@ -44,9 +44,13 @@ When a loop reports its turns, record them as a batch:
 
 Every estimate, and the moment of the next halving, is then just as if the calls had come one at a
 time. A batch that's too large for the period's remaining calls is counted in parts: first those that
-fit, and then the rest as a new batch. Halvings aside, it takes about as long as one call, whatever
-its count. A count outside 1 to 1,000,000 panics, so skip a loop that made no turns, split a longer
-one, or check the number with `CallCount.of(n)`.
+fit, and then the rest as a new batch. A count outside 1 to 1,000,000 panics, so skip a loop that
+made no turns, split a longer one, or check the number with `CallCount.of(n)`.
+
+Halvings aside, a batch takes about as long as a single call. On a shortlist, that's a call that makes
+the same change to the list, and **large batches make such changes more common,** since they make
+their paths hot. Over a million equally likely paths, with 65,536 places and no halving, a batch of 1
+took 20 ns, and one of 64 took 270.
 
 **Any batch of 64 or more that fits in the period makes its path hot at once.** So don't record a
 sample as a batch of the calls that it stands for, or a path that was seen just once is offered for
@@ -264,7 +268,7 @@ The proofs stop here:
 | The hash spreads keys well, so collisions are rare | The tests try regular keys, and test/full_size.sh limits the estimates that run high. |
 | A hundred million calls take seconds | test/full_size.sh fails if even its quickest batch is too slow to finish in 10 s, as it is with no vectors. test/full_size_min.sh does the same for a `--min` build. |
 | No kind of call grows much slower | test/instructions.sh allows 200 instructions a call, in a plain build and a `--min` one. They take 30 to 85, or about 125 without AVX2. Without valgrind, it's skipped. |
-| A batch takes about as long as a call | test/batch_instructions.sh allows twice a call's instructions, for counts from 1 to 1,000,000, with a shortlist and without. They take up to 1.5 times. Without valgrind, it's skipped. |
+| A batch takes about as long as a call that makes the same change to the list | test/batch_instructions.sh allows twice a call's instructions, for counts from 1 to 1,000,000, with no shortlist, with paths that stay listed, and with paths that replace each other. They take up to 1.5 times. Without valgrind, it's skipped. |
 | A shortlist takes what Memory says | The tests count the bytes that the heap is asked for, from 1 to 65,536 places. |
 | The optimised shortlist gives the answers of a plain, slow one (checks/plain_shortlist.stet) | The tests compare them with up to 100 places, on calls and on batches, and test/agreement.sh runs those optimised. At full size, test/shortlist.sh checks the scores against exact counts. |
 | A hundred million calls with a shortlist take seconds | test/shortlist.sh fails at a pace of 15 s, or 20 with the long period. test/shortlist_worst.sh tries a `--min` build, and allows the overrun sketch 75 s. |

@@ -75,7 +75,8 @@ pub inline fn RankedSketch.record(edit self, key: u64) -> u8 {
 }
 
 // Counts several calls of a path, and returns the path's new estimate, just as
-// `Sketch.record_batch` does.
+// `Sketch.record_batch` does. Apart from any halvings, it takes about as long as one call that
+// makes the same change to the list.
 pub fn RankedSketch.record_batch(edit self, key: u64, count: CallCount) -> u8 {
   claim never panics
   claim never allocates

@@ -1,6 +1,6 @@
 #!/bin/sh
-# Checks that a batch of any size takes at most twice the instructions of a single call, in each
-# optimised build.
+# Checks that a batch of any size takes at most twice the instructions of a single call that makes
+# the same change to the list, in each optimised build.
 set -e
 if ! command -v valgrind >/dev/null; then
   echo "valgrind isn't installed" >"${SKIP_FILE:-/dev/stderr}"
