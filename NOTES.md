@@ -1,11 +1,10 @@
 # Notes
 
 ## Open questions about the spec
-- **What should a path score when a large batch lists it?** The batch ticket says that it joins by
-  its new estimate, as after a single call. But an estimate stops at 255, so a batch of 5,000 would
-  score 255, and break rule 11. Rule 11 is kept: the path scores at least the most calls that it can
-  have had since the last halving, here 5,000. That only differs from the ticket at an estimate of
-  255, and where the ticket's score could be below the path's calls. README.md has the exact rule.
+- **Does rule 19 cover a program that says `must not panic` or `must terminate`?** It's taken not to.
+  One that records calls on a shortlist is refused, since under those lines Stet doesn't use a
+  package's claims to show that its indexes are safe and its loops end. Doing without the claims
+  would take clamps, defaults or more tests on each call. README.md says what to write instead.
 
 ## Rules that must always hold
 1. A path's estimate is never below an exact tally of its calls that is capped and halved in the
@@ -39,6 +38,10 @@
 18. Halvings aside, a batch takes about as long as a single call that makes the same change to the
     list, or with no shortlist, as any single call. It never allocates, and a single call is no
     slower for it.
+19. A program or a library that adds the package as README.md says can be released, whichever of its
+    public parts it uses, with no special option and no edit to the package.
+20. A wrapper for any language can take and return each public type but the two sketches, which it
+    keeps in a type of its own. So those types are declared in hotpath.stet, and aren't aliases.
 
 ## Other rules
 - "Recent" is counted in calls. The package reads no clock, so a machine that sits idle finds the

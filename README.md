@@ -118,6 +118,17 @@ start of one of a loop's batches to the start of its next. A loop that reports 6
 then stays listed. Five loops that take turns to report 1,000,000 calls need a period of 5,000,000.
 In 500 batches, with a take after each, that gives five offers, where the default period gives 500.
 
+## Shipping
+Release your program with `stet release`, as usual. With a shortlist, its first release takes about
+half a minute, to prove the package's claims again.
+
+A wrapper for another language keeps a `Sketch` or a `RankedSketch` in a private field of its own type.
+Its exports can take and return `BlockCount`, `Period`, `PlaceCount`, `CallCount` and `ScoredPath`.
+
+**Stet won't release code that records calls on a shortlist under `must not panic` or
+`must terminate`,** though it will for a `Sketch`. Write `must only panic explicitly` instead, and put
+`claim never panics` and `claim terminates` on your own functions, as slow/own_claims.sh does.
+
 ## How it works
 It's a count-min sketch. SplitMix64's mixer hashes the key, which picks a block of 64 one-byte
 counters, and one counter in each of the block's four rows. The estimate is the lowest of the four.
@@ -272,12 +283,15 @@ The proofs stop here:
 | A shortlist takes what Memory says | The tests count the bytes that the heap is asked for, from 1 to 65,536 places. |
 | The optimised shortlist gives the answers of a plain, slow one (checks/plain_shortlist.stet) | The tests compare them with up to 100 places, on calls and on batches, and test/agreement.sh runs those optimised. At full size, test/shortlist.sh checks the scores against exact counts. |
 | A hundred million calls with a shortlist take seconds | test/shortlist.sh fails at a pace of 15 s, or 20 with the long period. test/shortlist_worst.sh tries a `--min` build, and allows the overrun sketch 75 s. |
+| A user's program can be released, and a wrapper can use the public types | test/users.sh adds the package to new projects. It releases two programs and a library for C, builds one for Python, and runs them. It also checks that each public type can be exported to eight languages. slow/each_method.sh releases a program for each public method, and slow/own_claims.sh one with claims of its own. |
 
-`stet test --scripts` runs them all. The scripts only check the code for the processor that they run
-on, which so far has had AVX2. checks/agreement.stet has also passed by hand on the code for a
-processor without AVX2, in Wasm and, with 2 million calls, in JavaScript, but that was before batches
-were added. The code for arm64 builds, but has never been run. Nothing checks the huge page, or the
-times under Speed.
+`stet test --scripts` runs them all, apart from those in slow/. Run those by hand after changing a
+claim, since one that's proved here can still fail in a user's release.
+
+The scripts only check the code for the processor that they run on, which so far has had AVX2.
+checks/agreement.stet has also passed by hand on the code for a processor without AVX2, in Wasm and,
+with 2 million calls, in JavaScript, but that was before batches were added. The code for arm64
+builds, but has never been run. Nothing checks the huge page, or the times under Speed.
 
 ## What's checked at run time
 A size or period below 1 is the caller's mistake, and panics where it's passed. So is a number of
