@@ -283,7 +283,7 @@ The proofs stop here:
 | A shortlist takes what Memory says | The tests count the bytes that the heap is asked for, from 1 to 65,536 places. |
 | The optimised shortlist gives the answers of a plain, slow one (checks/plain_shortlist.stet) | The tests compare them with up to 100 places, on calls and on batches, and test/agreement.sh runs those optimised. At full size, test/shortlist.sh checks the scores against exact counts. |
 | A hundred million calls with a shortlist take seconds | test/shortlist.sh fails at a pace of 15 s, or 20 with the long period. test/shortlist_worst.sh tries a `--min` build, and allows the overrun sketch 75 s. |
-| A user's program can be released, and a wrapper can use the public types | test/users.sh adds the package to new projects. It releases two programs and a library for C, builds one for Python, and runs them. It also checks that each public type can be exported to eight languages. slow/each_method.sh releases a program for each public method, and slow/own_claims.sh one with claims of its own. |
+| A user's program can be released, and a wrapper can use the public types | test/users.sh adds the package to new projects. It releases and runs two programs, and checks that each public type can be exported to eight languages. slow/wrappers.sh releases a library for C, builds one for Python, and calls them. slow/each_method.sh releases a program for each public method, and slow/own_claims.sh one with claims of its own. |
 
 `stet test --scripts` runs them all, apart from those in slow/. Run those by hand after changing a
 claim, since one that's proved here can still fail in a user's release.
