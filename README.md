@@ -101,8 +101,8 @@ the period is enough for any load. Unused places cost no time.
 **With too few places, scores run high and paths are offered repeatedly.** Busy paths keep replacing
 each other, and each starts from the score of the one that it replaced, as a path that hasn't been
 taken. If `hottest(places)` fills every place, try more. If it doesn't, and paths are still offered
-repeatedly, the period is too short (see below). In 100 million calls of a skewed load, with a take
-after every 50, at most 3,447 paths wanted a place at once:
+repeatedly, the period may be too short (see below). In 100 million calls of a skewed load, with a
+take after every 50, at most 3,447 paths wanted a place at once:
 
 | Places | 64 | 256 | 1,024 | 4,096 or more |
 |-|-|-|-|-|
@@ -115,19 +115,20 @@ halving with no call, collisions aside. Other loops' large batches soon bring th
 
 So **make the period at least as long as a round:** the most calls, of all paths together, from the
 start of one of a loop's batches to the start of its next. A loop that reports 64 or more each time
-then stays listed. Five loops that take turns to report 1,000,000 calls need a period of 5,000,000.
-In 500 batches, with a take after each, that gives five offers, where the default period gives 500.
+then never cools off the list. For five loops that take turns to report 1,000,000 calls, that's a
+period of 5,000,000. In 500 batches, with a take after each, it gives five offers, where the default
+period gives 500.
 
 ## Shipping
-Release your program with `stet release`, as usual. With a shortlist, its first release takes about
-half a minute, to prove the package's claims again.
+Release your program with `stet release`, as usual. Stet proves many of the package's claims again in
+your project, so `stet add` and a first release can take a minute between them.
 
 A wrapper for another language keeps a `Sketch` or a `RankedSketch` in a private field of its own type.
 Its exports can take and return `BlockCount`, `Period`, `PlaceCount`, `CallCount` and `ScoredPath`.
 
-**Stet won't release code that records calls on a shortlist under `must not panic` or
-`must terminate`,** though it will for a `Sketch`. Write `must only panic explicitly` instead, and put
-`claim never panics` and `claim terminates` on your own functions, as slow/own_claims.sh does.
+**Stet refuses a shortlist in code that says `must not panic` or `must terminate`,** though it accepts
+a `Sketch`. Write `must only panic explicitly` instead, and put `claim never panics` and
+`claim terminates` on your own functions, as slow/own_claims.sh does.
 
 ## How it works
 It's a count-min sketch. SplitMix64's mixer hashes the key, which picks a block of 64 one-byte
