@@ -2,6 +2,10 @@ import random
 import sim
 import ./checks/plain_shortlist { PlainShortlist }
 
+// In a sketch of one block, these two keys share all four counters.
+const twin: u64 = 196
+const other_twin: u64 = 312
+
 fn RankedSketch.call(edit self, key: u64, times: Int) {
   for _ in 0..times { _ = @record(key) }
 }
@@ -249,6 +253,71 @@ test "calls from before a halving don't add to the score of a batch that follows
   paths.call(1, times: 60)
   paths.finish_period()
   expect paths.record_batch(1, count) == 255 and paths.score(1) == score
+}
+
+test "a path that's hot only by collisions isn't listed until it's called" {
+  var paths = RankedSketch(places: 4, block_count: 1, period: 100_000)
+  _ = paths.record_batch(twin, 64)
+  expect paths.estimate(other_twin) == 64 and paths.is_hot(other_twin)
+  expect paths.score(other_twin) is none
+  expect paths.takes(2) == [twin, none]
+
+  expect paths.record(other_twin) == 65
+  expect paths.pairs() == [(other_twin, 65), (twin, 64)]
+  expect paths.take_next() == other_twin
+}
+
+test "a path that was left out of a list with a free place can have had 63 calls" {
+  var paths = RankedSketch(places: 4, block_count: 1, period: 100_000)
+  expect paths.record_batch(twin, 1000) == 255
+  expect paths.record_batch(other_twin, 500) == 255
+  expect paths.pairs() == [(twin, 1000), (other_twin, 563)]
+}
+
+test "a path that a batch lists can't have had more calls than the period has" {
+  var paths = RankedSketch(places: 4, block_count: 1, period: 1000)
+  expect paths.record_batch(twin, 1000) == 255
+  expect paths.record_batch(twin, 10) == 137
+  expect paths.record_batch(other_twin, 500) == 255
+  expect paths.pairs() == [(twin, 510), (other_twin, 510)]
+}
+
+test "a path that collisions keep hot stays listed while its score halves to 0" {
+  var paths = RankedSketch(places: 4, block_count: 1, period: 1000)
+  _ = paths.record_batch(twin, 100)
+  expect paths.take_next() == twin
+
+  _ = paths.record_batch(other_twin, 900)
+  for _ in 0..8 { _ = paths.record_batch(other_twin, 1000) }
+  expect paths.pairs() == [(other_twin, 1995), (twin, 0)]
+  expect paths.is_hot(twin) and paths.estimate(twin) == 255
+  expect paths.takes(2) == [other_twin, none]
+}
+
+test "a take and a question count no call, and leave the size as it was" {
+  var paths = RankedSketch(places: 4096)
+  expect paths.byte_size() == 2_342_912 and paths.sketch.period == 1_048_576
+
+  _ = paths.record_batch(1, 100)
+  expect paths.take_next() == 1
+  expect paths.pairs(1) == [(1, 100)]
+  expect paths.score(1) == 100 and paths.estimate(1) == 100 and paths.is_hot(1)
+  expect paths.sketch.calls_left == 1_048_476 and paths.byte_size() == 2_342_912
+}
+
+test "a copy has its own counters, scores and takes" {
+  var original = RankedSketch(places: 4, block_count: 1024, period: 100_000)
+  _ = original.record_batch(1, 100)
+  _ = original.record_batch(2, 70)
+
+  var copied = copy original
+  expect copied.take_next() == 1
+  _ = copied.record_batch(2, 50)
+  expect copied.pairs() == [(2, 120), (1, 100)]
+  expect copied.takes(2) == [2, none]
+
+  expect original.pairs() == [(1, 100), (2, 70)] and original.estimate(2) == 70
+  expect original.takes(3) == [1, 2, none]
 }
 
 // Loops take turns to report their counts, with a take after each. Returns how many gave a path.
