@@ -250,9 +250,7 @@ These hold for a shortlist of any size, with batches and takes at any moment.
 - A batch of 1 does just what a single call does. A batch that's too large for the period's remaining
   calls does just what two would: one of the calls that fit, and then one of the rest.
 - Each call, batch, halving and take changes the list just as the section on shortlists says, and a
-  take gives the right path. There's one exception: when a batch lists a path at an estimate of 255,
-  its exact first score is only tested. That score is still proved to be at least the path's calls
-  since the last halving.
+  take gives the right path.
 - No score wraps or stops, even in the longest period.
 - `hottest` returns the first paths in rank order, with their scores.
 - Making a `RankedSketch`, `record`, `record_batch`, `take_next`, `score` and `hottest` always finish

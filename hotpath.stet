@@ -196,6 +196,9 @@ internal inline fn Sketch.record_part(edit self, key: u64, count: CallCount) -> 
   if @saturated.has(key) { return max_estimate }
 
   place = locate(key, @blocks.size)
+
+  // The two arms give the same counters, but `raise` takes 8 fewer instructions. In `record` the
+  // count is a constant, so the test costs nothing there.
   raised = if count == 1 {
     @blocks.at(place.block).raise(place.columns)
   } else {

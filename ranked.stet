@@ -2,7 +2,7 @@
 // Sketch, so that a machine that wants no shortlist pays nothing for it.
 
 import ./hotpath {
-  BlockCount, CallCount, Period, PlaceCount, ScoredPath, Sketch, default_block_count, max_estimate,
+  BlockCount, CallCount, Period, PlaceCount, ScoredPath, Sketch, default_block_count,
 }
 import ./shortlist { Shortlist }
 
@@ -103,32 +103,21 @@ pub fn RankedSketch.record_batch(edit self, key: u64, count: CallCount) -> u8 {
 inline fn RankedSketch.record_part(edit self, key: u64, count: CallCount) -> u8 {
   proved require count <= @sketch.room()
 
-  spec due = if count == 1 { 0 } else { (old self).most_calls_so_far(key) + count }
+  spec due = (old @shortlist).least_score(old @sketch, key, count)
 
   claim never panics
   claim terminates
   claim identical(@sketch, (old @sketch).after_batch(key, count)) and result == @estimate(key)
   claim @shortlist.is_after_calls((old self).cooled(), key, count, result, least_score: due)
 
-  // A score must never be below a path's calls, and a batch can take those past 255, where its
-  // estimate stops. The score that a single call gives is always enough.
-  least_score = if count == 1 { 0 } else { @most_calls_so_far(key) + u64(count) }
-
-  // This has to come next. The calls may raise counters that a listed path shares, and it's the
-  // estimates from before that which decide who stays.
+  // Both of these read the sketch as it is before the calls. Those may raise counters that a listed
+  // path shares, and it's the estimates from before that which decide who stays.
+  least_score = @shortlist.least_score(@sketch, key, count)
   if @sketch.calls_left == 0 { @shortlist.halve(@sketch) }
 
   estimate = @sketch.record_part(key, count)
   @shortlist.count_calls(key, count, estimate, least_score)
   estimate
-}
-
-// Returns the most calls that an unlisted path can have had in the period of the next call. They
-// aren't stored, but the period, the list and an estimate below 255 each put a limit on them.
-inline fn RankedSketch.most_calls_so_far(self, key: u64) -> u64 {
-  most = min(u64(@sketch.period - @sketch.room()), @shortlist.most_calls_left_out())
-  estimate = @sketch.estimate(key)
-  if estimate < max_estimate { min(most, estimate) } else { most }
 }
 
 // Returns the next path to optimise, if there is one. That's the first in rank order that scores 64

@@ -1,5 +1,5 @@
-// The rules of a shortlist: which paths join and leave, and how they score. It's told the
-// estimates, and has no way to change them.
+// The rules of a shortlist: which paths join and leave, and how they score. It reads the sketch,
+// and has no way to change it.
 
 import ./hotpath { CallCount, PlaceCount, ScoredPath, Sketch, hot_estimate, max_estimate }
 import ./listings { Listing, Listings }
@@ -62,17 +62,6 @@ pub inline fn Shortlist.last(self) -> ScoredPath {
   @ranking.overall().last
 }
 
-// A path that has had more calls than this since the last halving is sure to be listed.
-pub inline fn Shortlist.most_calls_left_out(self) -> u64 {
-  most_when_cold = u64(hot_estimate - 1)
-  if @listings.size < @place_count() { most_when_cold } else { max(@last().score, most_when_cold) }
-}
-
-// Whether a call of an unlisted path makes it replace the last-ranked one.
-spec fn Shortlist.is_replacing(self, estimate: u8) -> Bool {
-  @is_full() and estimate >= 64 and (estimate > @last().score or estimate == 255)
-}
-
 // The rule for calls of a path, which says what becomes of it and of every other.
 pub spec fn Shortlist.is_after_calls(
   self,
@@ -82,14 +71,27 @@ pub spec fn Shortlist.is_after_calls(
   estimate: u8,
   least_score: Int,
 ) -> Bool {
-  is_new = before.get(key) is none
-  replaces = is_new and before.is_replacing(estimate)
-  joins = is_new and estimate >= 64 and not before.is_full()
-  is_scored = if before.get(key) is some(listing) {
-    @get(key) is some(now)
-      and now.score == listing.score + count
-      and now.is_taken == listing.is_taken
-  } else if joins or replaces {
+  listing = before.get(key) else return @is_after_admitting(before, key, estimate, least_score)
+  @get(key) is some(now)
+    and now.score == listing.score + count
+    and now.is_taken == listing.is_taken
+    and @place_count() == before.place_count()
+    and @size() == before.size()
+    and every other: u64 { other == key or @get(other) == before.get(other) }
+}
+
+// The part of that rule that's for an unlisted path, which joins, replaces another or stays out.
+spec fn Shortlist.is_after_admitting(
+  self,
+  before: Shortlist,
+  key: u64,
+  estimate: u8,
+  least_score: Int,
+) -> Bool {
+  joins = estimate >= 64 and not before.is_full()
+  replaces =
+    estimate >= 64 and before.is_full() and (estimate > before.last().score or estimate == 255)
+  is_scored = if joins or replaces {
     score = if joins { Int(estimate) } else { max(Int(estimate), Int(before.last().score) + 1) }
     @get(key) is some(now) and now.score == max(score, least_score) and not now.is_taken
   } else {
@@ -111,8 +113,8 @@ spec fn Shortlist.has_room_to_score(self, count: Int) -> Bool {
   }
 }
 
-// Scores calls of a path, given the estimate that they left it with. If they get it a place, it
-// starts with at least `least_score`.
+// Scores calls of a path, given the estimate that they left it with, and what `least_score`
+// returned before they were counted.
 pub inline fn Shortlist.count_calls(
   edit self,
   key: u64,
@@ -122,7 +124,6 @@ pub inline fn Shortlist.count_calls(
 ) {
   proved require estimate >= 32 or @get(key) is none
   proved require @has_room_to_score(count)
-  proved require least_score <= estimate or estimate == 255
 
   claim @is_after_calls(old self, key, count, estimate, least_score)
 
@@ -133,19 +134,20 @@ pub inline fn Shortlist.count_calls(
     @listings.set_score(place, @listings.at(place).score + u64(count))
     @ranking.update(@listings, place)
   } else if estimate >= hot_estimate {
-    @admit(key, max(estimate, least_score))
+    @admit(key, estimate, least_score)
   }
 }
 
-// Lists a hot path, if there's a free place or it can replace the last-ranked path. The score is
-// its estimate, or may be higher if that's at the maximum.
-fn Shortlist.admit(edit self, key: u64, score: u64) {
-  proved require score >= 64 and @get(key) is none
+// Lists a hot path, if there's a free place or it can replace the last-ranked path. Its first score
+// is the highest of its estimate, its least score, and one more than any score that it replaces.
+fn Shortlist.admit(edit self, key: u64, estimate: u8, least_score: u64) {
+  proved require estimate >= 64 and @get(key) is none
   proved require @has_room_to_score(1)
 
-  claim @is_after_calls(old self, key, 1, estimate: u8(min(score, 255)), least_score: score)
+  claim @is_after_admitting(old self, key, estimate, least_score)
 
   if @listings.size < @place_count() {
+    score = max(estimate, least_score)
     @listings.push(Listing { key, score, is_taken: false })
     @ranking.update(@listings, @listings.size - 1)
     return
@@ -153,11 +155,37 @@ fn Shortlist.admit(edit self, key: u64, score: u64) {
 
   // An estimate at the maximum could stand for any number of calls, so it always wins.
   last = @last()
-  if score > last.score or score >= max_estimate {
+  if estimate > last.score or estimate == max_estimate {
+    score = max(max(estimate, least_score), last.score + 1)
     place = @listings.find(last.key) else never
-    @listings.replace(place, Listing { key, score: max(score, last.score + 1), is_taken: false })
+    @listings.replace(place, Listing { key, score, is_taken: false })
     @ranking.update(@listings, place)
   }
+}
+
+// Returns the least that an unlisted path may score if its next `count` calls get it a place, given
+// the sketch as it is before them. A score must never be below a path's calls since the last
+// halving, and a batch can take those far past 255, where the estimate stops.
+pub inline fn Shortlist.least_score(self, sketch: Sketch, key: u64, count: CallCount) -> u64 {
+  spec by_period = if sketch.calls_left == 0 { 0 } else { sketch.period - sketch.calls_left }
+  spec by_list = if @is_full() { max(Int(@last().score), 63) } else { 63 }
+  spec by_estimate = if sketch.estimate(key) == 255 { by_list } else { Int(sketch.estimate(key)) }
+
+  claim result == if count == 1 { 0 } else { count + min(by_period, min(by_list, by_estimate)) }
+
+  // For a single call, the estimate or the replaced score plus one is always enough. Leaving here
+  // spares `record` a second look at the path's counters.
+  if count == 1 { return 0 }
+
+  // The path's earlier calls aren't stored, but the list, the period and an estimate below 255 each
+  // put a limit on them. A path with more calls than `most_left_out` is sure to be listed.
+  most_when_cold = u64(hot_estimate - 1)
+  is_full = @listings.size >= @place_count()
+  most_left_out = if is_full { max(@last().score, most_when_cold) } else { most_when_cold }
+  most = min(u64(sketch.period - sketch.room()), most_left_out)
+  estimate = sketch.estimate(key)
+  earlier_calls = if estimate < max_estimate { min(most, estimate) } else { most }
+  earlier_calls + u64(count)
 }
 
 // The rule for a take.
