@@ -276,7 +276,7 @@ The proofs stop here:
 | A block lies on one cache line | test/cache_lines.sh has valgrind trace the addresses that an optimised program reads, with each of Stet's two runtimes. It tries every size up to 130 blocks and 11 more up to 65,536, new, copied and in reused memory. Without valgrind, it's skipped. |
 | The optimised code gives the answers of a plain, slow sketch (checks/plain.stet) | test/agreement.sh compares each answer of over 50 million calls, at 11 sizes and 9 periods, from an ordinary caller, from a `simd fn` and as batches. It also runs the tests optimised, and they compare every counter. test/full_size.sh compares each of its answers too. |
 | The hash spreads keys well, so collisions are rare | The tests try regular keys, and test/full_size.sh limits the estimates that run high. |
-| A hundred million calls take seconds | test/full_size.sh fails if even its quickest batch is too slow to finish in 10 s, as it is with no vectors. test/full_size_min.sh does the same for a `--min` build. |
+| A hundred million calls take seconds | test/full_size.sh fails if even its quickest lap of 100,000 single calls is too slow to finish in 10 s, as it is with no vectors. test/full_size_min.sh does the same for a `--min` build. |
 | No kind of call grows much slower | test/instructions.sh allows 200 instructions a call, in a plain build and a `--min` one. They take 30 to 85, or about 125 without AVX2. Without valgrind, it's skipped. |
 | A batch takes about as long as a call that makes the same change to the list | test/batch_instructions.sh allows twice a call's instructions, for counts from 1 to 1,000,000, with no shortlist, with paths that stay listed, and with paths that replace each other. They take up to 1.5 times. Without valgrind, it's skipped. |
 | A shortlist takes what Memory says | The tests count the bytes that the heap is asked for, from 1 to 65,536 places. |

@@ -195,14 +195,14 @@ internal inline fn Sketch.record_part(edit self, key: u64, count: CallCount) -> 
   @calls_left -= count
   if @saturated.has(key) { return max_estimate }
 
-  place = locate(key, @blocks.size)
+  location = locate(key, @blocks.size)
 
   // The two arms give the same counters, but `raise` takes 8 fewer instructions. In `record` the
   // count is a constant, so the test costs nothing there.
   raised = if count == 1 {
-    @blocks.at(place.block).raise(place.columns)
+    @blocks.at(location.block).raise(location.columns)
   } else {
-    @blocks.at(place.block).raise_by(place.columns, u8(min(count, max_estimate)))
+    @blocks.at(location.block).raise_by(location.columns, u8(min(count, max_estimate)))
   }
 
   if raised == max_estimate { @saturated.add(key) }
@@ -221,8 +221,8 @@ pub fn Sketch.estimate(self, key: u64) -> u8 {
   claim result
     == min(min(@counter(key, 0), @counter(key, 1)), min(@counter(key, 2), @counter(key, 3)))
 
-  place = locate(key, @blocks.size)
-  @blocks.at(place.block).lowest(place.columns)
+  location = locate(key, @blocks.size)
+  @blocks.at(location.block).lowest(location.columns)
 }
 
 // Says whether a path is hot, without counting a call. After `record`, compare its result with
@@ -241,31 +241,35 @@ pub fn Sketch.is_hot(self, key: u64) -> Bool {
 pub fn Sketch.byte_size(self) -> Int { @blocks.size * block.row_count * block.column_count }
 
 // Where a path's counters are.
-type Place { block: Size, columns: Columns }
+type Location { block: Size, columns: Columns }
 
 // The hash's high bits pick the block and its low 16 pick the columns, so two paths that share a
 // block are no likelier to share a column. The multiplication scales the hash to any block count
 // without a division.
-inline fn locate(key: u64, block_count: BlockCount) -> Place {
+inline fn locate(key: u64, block_count: BlockCount) -> Location {
   claim result.block < block_count
 
   hash = splitmix.mix(key)
-  Place { block: Int(hash.mul_high(u64(block_count))), columns: Columns { bits: u16.wrap(hash) } }
+  Location {
+    block: Int(hash.mul_high(u64(block_count))),
+    columns: Columns { bits: u16.wrap(hash) },
+  }
 }
 
 // The claims are written in terms of these definitions, which are never compiled.
 
 // A path's counter in one row of its block.
 internal spec fn Sketch.counter(self, key: u64, row: Row) -> u8 {
-  place = locate(key, @blocks.size)
-  @blocks.at(place.block).counter(row, place.columns.in_row(row))
+  location = locate(key, @blocks.size)
+  @blocks.at(location.block).counter(row, location.columns.in_row(row))
 }
 
 // Whether two paths have the same counter in a row.
 internal spec fn collide(key: u64, other: u64, row: Row, block_count: BlockCount) -> Bool {
-  place = locate(key, block_count)
-  other_place = locate(other, block_count)
-  place.block == other_place.block and place.columns.in_row(row) == other_place.columns.in_row(row)
+  location = locate(key, block_count)
+  other_location = locate(other, block_count)
+  location.block == other_location.block
+    and location.columns.in_row(row) == other_location.columns.in_row(row)
 }
 
 // The rule for a batch: first the calls that fit in the period, and then the rest as a new batch.

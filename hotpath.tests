@@ -131,10 +131,10 @@ test "regular keys are spread evenly over the blocks and the columns" {
   stride = each(u64(1), 16, 4096, 1 << 32, 1 << 48)
   var in_block = [0; 100], in_column = [[0; 16]; 4], patterns = Set<Columns>()
   for n in 0..16_000 {
-    place = locate(u64(n) * stride, 100)
-    in_block[place.block] += 1
-    for row in 0..4 { in_column[row][place.columns.in_row(row)] += 1 }
-    patterns.add(place.columns)
+    location = locate(u64(n) * stride, 100)
+    in_block[location.block] += 1
+    for row in 0..4 { in_column[row][location.columns.in_row(row)] += 1 }
+    patterns.add(location.columns)
   }
 
   // These limits are about five standard deviations from what a random choice would give.

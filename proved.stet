@@ -259,7 +259,7 @@ spec fn room_in(sketch: Sketch) -> Int {
 spec fn is_fair(paths: RankedSketch, key: u64, calls: Int) -> Bool {
   if paths.score(key) is some(score) { return score >= calls }
   calls < 64
-    or (paths.listed().is_full() and every other: u64 {
+    or (paths.shortlist.is_full() and every other: u64 {
       if paths.score(other) is some(score) { score >= calls }
     })
 }
@@ -349,7 +349,7 @@ pub fn takes_in_stay(take start: RankedSketch, steps: [Step], key: u64) -> Int {
 
   var paths = start, takes = 0
   for step in steps {
-    invariant takes == 0 or (takes == 1 and paths.listed().get(key)?.is_taken != false)
+    invariant takes == 0 or (takes == 1 and paths.shortlist.get(key)?.is_taken != false)
 
     if paths.score(key) is none { break }
     match step {

@@ -9,7 +9,7 @@ import ./shortlist { Shortlist }
 // A place takes 24 bytes for its path, 4 for a bucket and 32 in the ranking.
 const bytes_per_place = 60
 
-pub type RankedSketch { pub readonly sketch: Sketch, shortlist: Shortlist }
+pub type RankedSketch { pub readonly sketch: Sketch, internal readonly shortlist: Shortlist }
   // A listed path is never far from hot, and is hot if it scores enough to be taken.
   claim every key: u64 {
     if @shortlist.score(key) is some(score) { @sketch.estimate(key) >= score.clamp(32, 64) }
@@ -21,8 +21,6 @@ pub type RankedSketch { pub readonly sketch: Sketch, shortlist: Shortlist }
       score < (1 << 63) + @sketch.period - @sketch.calls_left
     }
   }
-
-internal spec fn RankedSketch.listed(self) -> Shortlist { @shortlist }
 
 // These say what a call does to each part, and are never compiled.
 spec fn recorded(before: Sketch, key: u64) -> Sketch {

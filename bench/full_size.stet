@@ -9,24 +9,24 @@ pub const path_count = 1_000_000
 const block_count = 32_768
 const period = 1_048_576
 
-// The calls are made up a batch at a time, so that the sketch can be timed alone.
-pub const batch_count = 1000
-pub const batch_size = 100_000
+// The calls are made up a lap at a time, so that the sketch can be timed alone.
+pub const lap_count = 1000
+pub const calls_per_lap = 100_000
 
 // The spec asks for all the calls in seconds. They take one or two, or about 30 with no vectors.
-// This limit is on the pace of the quickest batch, which a busy machine hardly changes.
+// This limit is on the pace of the quickest lap, which a busy machine hardly changes.
 const time_limit = 10s
 
 // In an even load all paths are equally likely, which is the worst case for the processor's cache.
 // In a skewed one the nth favourite gets a share of about 1/n, and the favourites change ten times.
 pub type Load = even | skewed
 
-pub fn pick_path(load: Load, batch: Int, edit rng: random.Rng) -> Int {
+pub fn pick_path(load: Load, lap: Int, edit rng: random.Rng) -> Int {
   match load {
     :even => rng.below(path_count)
     :skewed => {
       rank = F64(path_count).pow(rng.float()).to_int() else panic("the rank is finite")
-      phase = batch * 10 / batch_count
+      phase = lap * 10 / lap_count
       (rank + phase * (path_count / 10)) % path_count
     }
   }
@@ -48,9 +48,9 @@ fn Tallies.record(edit self, path: Int) -> u8 {
   @counts[path]
 }
 
-type Score {
+type Report {
   time: Duration = 0s,
-  quickest_batch: Duration = forever,
+  quickest_lap: Duration = forever,
   unlike_plain: Int = 0,
   too_low: Int = 0,
   too_high: Int = 0,
@@ -60,7 +60,7 @@ type Score {
   far_from_hot: Int = 0,
 }
 
-fn Score.add(edit self, estimate: u8, plain_estimate: u8, tally: u8) {
+fn Report.add(edit self, estimate: u8, plain_estimate: u8, tally: u8) {
   @unlike_plain += Int(estimate != plain_estimate)
   @too_low += Int(estimate < tally)
   @too_high += Int(estimate > tally)
@@ -68,38 +68,38 @@ fn Score.add(edit self, estimate: u8, plain_estimate: u8, tally: u8) {
   @far_from_hot += Int(estimate >= hotpath.hot_estimate and tally < hotpath.hot_estimate / 2)
 }
 
-fn run(load: Load) -> Score {
+fn run(load: Load) -> Report {
   var sketch = Sketch(), plain_sketch = PlainSketch(block_count, period), tallies = Tallies {}
-  var score = Score {}, rng = random.new(1)
-  var paths = List.filled(batch_size, 0), estimates = List.filled(batch_size, u8(0))
-  for batch in 0..batch_count {
-    for edit path in paths { path = pick_path(load, batch, edit rng) }
+  var report = Report {}, rng = random.new(1)
+  var paths = List.filled(calls_per_lap, 0), estimates = List.filled(calls_per_lap, u8(0))
+  for lap in 0..lap_count {
+    for edit path in paths { path = pick_path(load, lap, edit rng) }
 
     start = Clock.monotonic()
     for at, path in paths { estimates[at] = sketch.record(key_of(path)) }
     spent = Clock.monotonic() - start
-    score.time += spent
-    score.quickest_batch = min(score.quickest_batch, spent)
+    report.time += spent
+    report.quickest_lap = min(report.quickest_lap, spent)
 
     for at, path in paths {
-      score.add(estimates[at], plain_sketch.record(key_of(path)), tallies.record(path))
+      report.add(estimates[at], plain_sketch.record(key_of(path)), tallies.record(path))
     }
   }
 
-  score
+  report
 }
 
 fn main() -> u8 {
-  calls = batch_count * batch_size
+  calls = lap_count * calls_per_lap
   var passed = true
   for load in Load.all {
-    score = run(load)
-    Console.print("{load.name}: {calls.with_commas()} calls in {score.time.ms()} ms")
-    Console.print("  unlike the plain sketch's: {score.unlike_plain.with_commas()}")
-    Console.print("  below the tally: {score.too_low.with_commas()}")
-    Console.print("  above the tally: {score.too_high.with_commas()}")
-    Console.print("  hot by the tally: {score.hot.with_commas()}")
-    Console.print("  called hot, but far from it: {score.far_from_hot.with_commas()}")
+    report = run(load)
+    Console.print("{load.name}: {calls.with_commas()} calls in {report.time.ms()} ms")
+    Console.print("  unlike the plain sketch's: {report.unlike_plain.with_commas()}")
+    Console.print("  below the tally: {report.too_low.with_commas()}")
+    Console.print("  above the tally: {report.too_high.with_commas()}")
+    Console.print("  hot by the tally: {report.hot.with_commas()}")
+    Console.print("  called hot, but far from it: {report.far_from_hot.with_commas()}")
 
     // A hash that bunched paths together would never run low, but it would go over these limits.
     too_high_limit = match load {
@@ -107,14 +107,14 @@ fn main() -> u8 {
       :skewed => calls / 100
     }
 
-    is_wrong = score.unlike_plain > 0 or score.too_low > 0
-    if is_wrong or score.too_high > too_high_limit or score.far_from_hot > 100 {
+    is_wrong = report.unlike_plain > 0 or report.too_low > 0
+    if is_wrong or report.too_high > too_high_limit or report.far_from_hot > 100 {
       Console.print("  FAILED")
       passed = false
     }
 
-    if score.quickest_batch * batch_count > time_limit {
-      Console.print("  FAILED: even the quickest batch took {score.quickest_batch}")
+    if report.quickest_lap * lap_count > time_limit {
+      Console.print("  FAILED: even the quickest lap took {report.quickest_lap}")
       passed = false
     }
   }

@@ -7,10 +7,10 @@ import random
 
 const path_count = 1_000_000
 
-// The keys are made up a batch at a time, so that the sketch can be timed alone. A batch is small,
+// The keys are made up a lap at a time, so that the sketch can be timed alone. A lap is small,
 // so that it doesn't push the counters out of the processor's cache.
-const batch_count = 250_000
-const batch_size = 2000
+const lap_count = 250_000
+const calls_per_lap = 2000
 
 // After each run of this many calls, the machine asks about one path.
 const calls_per_question = 50
@@ -28,11 +28,11 @@ fn pick_rank(edit rng: random.Rng) -> Int {
   first + rng.below(min(first, path_count + 1 - first))
 }
 
-fn make_keys(load: Load, batch: Int, edit keys: [u64], edit rng: random.Rng) {
+fn make_keys(load: Load, lap: Int, edit keys: [u64], edit rng: random.Rng) {
   match load {
     :even => for edit key in keys { key = key_of(rng.below(path_count)) }
     :skewed => {
-      phase = batch * 10 / batch_count
+      phase = lap * 10 / lap_count
       var at = 0
       while at < keys.size {
         path = (pick_rank(edit rng) + phase * (path_count / 10)) % path_count
@@ -73,10 +73,10 @@ fn Machine.run(edit self, keys: [u64], questions: [u64]) {
 
 fn time(load: Load) {
   var machine = Machine { sketch: Sketch() }, rng = random.new(1), spent = 0s
-  var keys = [u64(0); batch_size], questions = [u64(0); batch_size / calls_per_question]
-  for batch in 0..batch_count {
-    make_keys(load, batch, edit keys, edit rng)
-    make_keys(load, batch, edit questions, edit rng)
+  var keys = [u64(0); calls_per_lap], questions = [u64(0); calls_per_lap / calls_per_question]
+  for lap in 0..lap_count {
+    make_keys(load, lap, edit keys, edit rng)
+    make_keys(load, lap, edit questions, edit rng)
 
     start = Clock.monotonic()
     machine.run(keys, questions)
@@ -88,7 +88,7 @@ fn time(load: Load) {
     "{load.name}: {machine.hot_calls} hot calls, the last of them {machine.hot_keys[0]}"
   )
   Console.print("  {machine.hot_answers} hot answers, and estimates of {machine.estimate_total}")
-  Log.line("  {batch_count * batch_size} calls in {spent.ms()} ms")
+  Log.line("  {lap_count * calls_per_lap} calls in {spent.ms()} ms")
 }
 
 fn main() -> u8 {

@@ -3,7 +3,7 @@
 // counts.
 import hotpath { BlockCount, PlaceCount, RankedSketch }
 import random
-import ./full_size { Load, batch_count, batch_size, key_of, path_count, pick_path }
+import ./full_size { Load, calls_per_lap, key_of, lap_count, path_count, pick_path }
 
 const calls_per_take = 50
 
@@ -12,14 +12,14 @@ const calls_per_take = 50
 // path is at 255, and nearly every call replaces a path.
 //
 // Each limit is about three times the slowest pace that was seen on a shared machine.
-table Setup | block_count: BlockCount | batches_per_period: Int | time_limit: Duration {
-  usual     | 32_768                  | 10                      | 15s
-  long      | 32_768                  | 500                     | 20s
-  overrun   | 256                     | 100                     | 75s
+table Setup | block_count: BlockCount | laps_per_period: Int | time_limit: Duration {
+  usual     | 32_768                  | 10                   | 15s
+  long      | 32_768                  | 500                  | 20s
+  overrun   | 256                     | 100                  | 75s
 }
 
 type Report {
-  batch_times: List<Duration> = [],
+  lap_times: List<Duration> = [],
   takes: Int = 0,
   cold_takes: Int = 0,
   overlooked: Int = 0,
@@ -39,11 +39,11 @@ fn count_overlooked(sketch: RankedSketch, places: PlaceCount, recent: [Int]) -> 
 }
 
 fn run(setup: Setup, load: Load, places: PlaceCount) -> Report {
-  var sketch = RankedSketch(places, setup.block_count, setup.batches_per_period * batch_size)
+  var sketch = RankedSketch(places, setup.block_count, setup.laps_per_period * calls_per_lap)
   var report = Report {}, rng = random.new(1)
-  var paths = List.filled(batch_size, 0), recent = List.filled(path_count, 0)
-  for batch in 0..batch_count {
-    for edit path in paths { path = pick_path(load, batch, edit rng) }
+  var paths = List.filled(calls_per_lap, 0), recent = List.filled(path_count, 0)
+  for lap in 0..lap_count {
+    for edit path in paths { path = pick_path(load, lap, edit rng) }
 
     start = Clock.monotonic()
     for calls in paths.chunks(calls_per_take) {
@@ -54,7 +54,7 @@ fn run(setup: Setup, load: Load, places: PlaceCount) -> Report {
       }
     }
 
-    report.batch_times.push(Clock.monotonic() - start)
+    report.lap_times.push(Clock.monotonic() - start)
 
     for path in paths { recent[path] += 1 }
     if sketch.sketch.calls_left == 0 {
@@ -75,7 +75,7 @@ fn main() -> u8 {
 
   report = run(setup, load, places)
   var time = 0s
-  for spent in report.batch_times { time += spent }
+  for spent in report.lap_times { time += spent }
   Console.print("{setup.name} sketch, {load.name} load, {places} places: {time.ms()} ms")
   Console.print("  most listed: {report.most_listed.with_commas()}")
   Console.print("  takes that gave a path: {report.takes.with_commas()}")
@@ -87,10 +87,10 @@ fn main() -> u8 {
     return 1
   }
 
-  // A busy machine hardly changes the quickest batch. The early ones have little on the list.
-  quickest = report.batch_times.last_items(50).min() else panic("there are batches")
-  Console.print("  at the pace of the quickest late batch: {(quickest * batch_count).ms()} ms")
-  if quickest * batch_count > setup.time_limit {
+  // A busy machine hardly changes the quickest lap. The early ones have little on the list.
+  quickest = report.lap_times.last_items(50).min() else panic("there are laps")
+  Console.print("  at the pace of the quickest late lap: {(quickest * lap_count).ms()} ms")
+  if quickest * lap_count > setup.time_limit {
     Console.print("  FAILED: the limit is {setup.time_limit}")
     return 1
   }
