@@ -81,16 +81,7 @@ inline fn lanes_of(byte: u8) -> Lanes {
 // Don't make this or `raise_by` `inline` to save the call. It would then only have vectors if its
 // caller did, and be 30 times slower in a `--min` build or on a processor without AVX2.
 pub simd fn Block.raise(edit self, columns: Columns) -> u8 {
-  spec lowest = (old self).lowest(columns)
-
-  claim result == min(lowest + 1, 255) and result == @lowest(columns)
-  claim every row in 0..row_count {
-    every column in 0..column_count {
-      before = (old self).counter(row, column)
-      is_raised = column == columns.in_row(row) and before == lowest and before < 255
-      @counter(row, column) == if is_raised { before + 1 } else { before }
-    }
-  }
+  claim @is_raised_from(old self, columns, 1) and result == @lowest(columns)
 
   @raise_lanes(columns, 1)
 }

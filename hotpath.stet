@@ -3,6 +3,8 @@
 // This is a count-min sketch. A path's key is hashed to one block, the size of a cache line, and
 // to four counters in it. The lowest of those is the path's estimate. Once in each period all
 // counters are halved, so that paths that are no longer called cool down.
+//
+// A `Sketch` gives estimates. A `RankedSketch` also keeps a shortlist of the paths to optimise.
 
 pub module
 
@@ -21,36 +23,33 @@ pub const max_estimate: u8 = block.max_count
 // after one halving, so the busiest paths don't flicker, and high enough that it's cold after two.
 pub const hot_estimate: u8 = 64
 
-// A sketch's size, in blocks of 64 bytes.
-pub type BlockCount = Size where it >= 1
-
-// These take 2 MiB, which is enough for a million paths.
+// A default sketch has this many blocks. They take 2 MiB, which is enough for a million paths.
 pub const default_block_count = 32_768
 
-// The cache of saturated keys adds 0.4% to a sketch, up to 8 KiB. A larger one was no faster.
-const blocks_per_slot = 32
-const max_slot_count = 1024
+// A sketch's size, in blocks of 64 bytes.
+pub type BlockCount = Size where it >= 1
 
 // The number of calls from one halving to the next.
 pub type Period = Int where it >= 1
 
-// This is long enough for a path to turn hot, and still be hot after the halving.
-const min_default_period = 2 * Int(hot_estimate)
-
 // The number of calls in a batch.
 pub type CallCount = Int where 1 <= it <= 1_000_000
 
-// A sketch that also keeps a shortlist of its hottest paths.
-pub type RankedSketch = ranked.RankedSketch
+// The shortlist's public types follow. Keep `PlaceCount` and `ScoredPath` declared in this file. A
+// wrapper for another language can't export a type from a private module, even through an alias.
 
-internal const max_place_count = 65_536
+// A sketch that also keeps a shortlist of its hottest paths. Its methods are in ranked.stet.
+pub type RankedSketch = ranked.RankedSketch
 
 // A shortlist's size, from 1 to 65,536.
 pub type PlaceCount = Int where 1 <= it <= max_place_count
 
+internal const max_place_count = 65_536
+
 // A listed path's key and score.
 pub data ScoredPath { key: u64, score: u64 }
 
+// Estimates each path's recent calls.
 pub type Sketch {
   blocks: Blocks,
   saturated: Saturated,
@@ -81,8 +80,9 @@ pub type Sketch {
     }
   }
 
-// The default period grows with the size, since a small sketch that was seldom halved would fill
-// up, and every path would look busy. At the default size it's 1,048,576 calls.
+// Makes an empty sketch. The default period grows with the size, since a small sketch that was
+// seldom halved would fill up, and every path would look busy. At the default size it's 1,048,576
+// calls.
 //
 // If this isn't inlined, the benchmark's loop keeps less in registers and is about 8% slower.
 pub inline fn Sketch.new(
@@ -107,46 +107,16 @@ pub inline fn Sketch.new(
 
 // Counts one call of a path, and returns the path's new estimate.
 pub inline fn Sketch.record(edit self, key: u64) -> u8 {
-  spec halves = old @calls_left == 0
-  spec before = (old self).estimate(key)
-
   claim never panics
   claim never allocates
   claim never frees
   claim terminates
-  claim @byte_size() == (old self).byte_size() and @period == old @period
-  claim @calls_left == if halves { @period - 1 } else { old @calls_left - 1 }
-  claim result == @estimate(key)
-  claim result == if halves { before / 2 + 1 } else { min(before + 1, 255) }
 
-  // Apart from the halving, one path's call never lowers another's estimate.
-  claim every other: u64 {
-    earlier = (old self).estimate(other)
-    @estimate(other) >= if halves { earlier / 2 } else { earlier }
-  }
+  // After any halving, the estimate rises by one, up to 255, and only the path's counters change.
+  claim @is_after_part(old self, key, 1) and result == @estimate(key)
 
-  // And it changes no counter but its own.
-  claim every other: u64 {
-    every row in 0..4 {
-      earlier = (old self).counter(other, row)
-      cooled = if halves { earlier / 2 } else { earlier }
-      is_shared = collide(key, other, row, @blocks.size)
-      @counter(other, row) == if is_shared { max(cooled, result) } else { cooled }
-    }
-  }
-
-  // That goes for every byte of every block, whether or not some path has it.
-  spec own = locate(key, (old @blocks).size)
-  claim every at in 0..@blocks.size {
-    every byte in 0..64 {
-      earlier = (old @blocks).at(at).counters[byte]
-      cooled = if halves { earlier / 2 } else { earlier }
-      is_own = at == own.block and byte % 16 == own.columns.in_row(byte / 16)
-      is_lowest = cooled == if halves { before / 2 } else { before }
-      is_raised = is_own and is_lowest and cooled < 255
-      @blocks.at(at).counters[byte] == if is_raised { cooled + 1 } else { cooled }
-    }
-  }
+  // That rule only sees the counters that some path has. This one covers every byte of every block.
+  claim @is_after_call_in_every_byte(old self, key)
 
   @record_part(key, 1)
 }
@@ -172,6 +142,45 @@ pub fn Sketch.record_batch(edit self, key: u64, count: CallCount) -> u8 {
 
   @record_part(key, left)
 }
+
+// Returns a path's estimate, without counting a call.
+pub fn Sketch.estimate(self, key: u64) -> u8 {
+  claim never panics
+  claim never allocates
+  claim terminates
+
+  // It's the lowest of the path's four counters. Don't say this with `every` and `any`. That's
+  // proved here, but not in the release of a program that uses a shortlist (test/users.sh).
+  claim result
+    == min(min(@counter(key, 0), @counter(key, 1)), min(@counter(key, 2), @counter(key, 3)))
+
+  location = locate(key, @blocks.size)
+  @blocks.at(location.block).lowest(location.columns)
+}
+
+// Says whether a path is hot, without counting a call. After `record`, compare its result with
+// `hot_estimate` instead, which saves hashing the key again.
+pub fn Sketch.is_hot(self, key: u64) -> Bool {
+  claim never panics
+  claim never allocates
+  claim terminates
+  claim result == (@estimate(key) >= 64)
+
+  @estimate(key) >= hot_estimate
+}
+
+// Returns the memory that the counters take. The cache adds at most 8 KiB, and aligning a sketch of
+// 5 to 21 blocks at most 320 bytes.
+pub fn Sketch.byte_size(self) -> Int { @blocks.size * block.row_count * block.column_count }
+
+// Users can't see anything from here on.
+
+// The cache of saturated keys adds 0.4% to a sketch, up to 8 KiB. A larger one was no faster.
+const blocks_per_slot = 32
+const max_slot_count = 1024
+
+// This is long enough for a path to turn hot, and still be hot after the halving.
+const min_default_period = 2 * Int(hot_estimate)
 
 // Returns how many calls can come next with no halving between them.
 internal inline fn Sketch.room(self) -> Period {
@@ -209,36 +218,6 @@ internal inline fn Sketch.record_part(edit self, key: u64, count: CallCount) -> 
 
   raised
 }
-
-// Returns a path's estimate, without counting a call.
-pub fn Sketch.estimate(self, key: u64) -> u8 {
-  claim never panics
-  claim never allocates
-  claim terminates
-
-  // It's the lowest of the path's four counters. Don't say this with `every` and `any`. That's
-  // proved here, but not in the release of a program that uses a shortlist (test/users.sh).
-  claim result
-    == min(min(@counter(key, 0), @counter(key, 1)), min(@counter(key, 2), @counter(key, 3)))
-
-  location = locate(key, @blocks.size)
-  @blocks.at(location.block).lowest(location.columns)
-}
-
-// Says whether a path is hot, without counting a call. After `record`, compare its result with
-// `hot_estimate` instead, which saves hashing the key again.
-pub fn Sketch.is_hot(self, key: u64) -> Bool {
-  claim never panics
-  claim never allocates
-  claim terminates
-  claim result == (@estimate(key) >= 64)
-
-  @estimate(key) >= hot_estimate
-}
-
-// Returns the memory that the counters take. The cache adds at most 8 KiB, and aligning a sketch of
-// 5 to 21 blocks at most 320 bytes.
-pub fn Sketch.byte_size(self) -> Int { @blocks.size * block.row_count * block.column_count }
 
 // Where a path's counters are.
 type Location { block: Size, columns: Columns }
@@ -300,4 +279,21 @@ internal spec fn Sketch.is_after_part(self, before: Sketch, key: u64, count: Int
         @counter(other, row) == if is_shared { max(cooled, raised) } else { cooled }
       }
     }
+}
+
+// The rule for one call. Apart from the halving, it adds one to those of its path's counters that
+// are lowest, unless they're at 255, and leaves every other byte as it was.
+internal spec fn Sketch.is_after_call_in_every_byte(self, before: Sketch, key: u64) -> Bool {
+  halves = before.calls_left == 0
+  lowest = if halves { before.estimate(key) / 2 } else { before.estimate(key) }
+  own = locate(key, before.blocks.size)
+  @blocks.size == before.blocks.size and every at in 0..@blocks.size {
+    every byte in 0..64 {
+      earlier = before.blocks.at(at).counters[byte]
+      cooled = if halves { earlier / 2 } else { earlier }
+      is_own = at == own.block and byte % 16 == own.columns.in_row(byte / 16)
+      is_raised = is_own and cooled == lowest and cooled < 255
+      @blocks.at(at).counters[byte] == if is_raised { cooled + 1 } else { cooled }
+    }
+  }
 }
