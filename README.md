@@ -77,6 +77,7 @@ estimates are just those of a `Sketch`, which has no shortlist and pays nothing 
 | `byte_size()` | Returns the memory that the counters and the places take. |
 | `sketch` | Is the `Sketch` inside, to read its `period` and `calls_left`. |
 
+### How paths are scored
 Only `record` and `record_batch` count calls. Paths rank by score, highest first, and then by key,
 smallest first. A score goes past 255. After a call, or each part of a batch, has been counted, the
 path's new estimate decides:
@@ -217,44 +218,51 @@ This checks each estimate of 100 million calls over a million paths, with the de
 | A few favourites, which change | 0 | 0.5% | 31 |
 
 ## What's proved
-These hold for a `Sketch`, with every key, size, period and run of calls that it accepts. They cover
-the vector code and the cache. A *tally* is the exact count of a path's calls, capped at 255 and
-halved at the same moments. The rules about a whole run of calls are in proved.stet.
-- An estimate is never below the tally, so a path whose tally is 64 or more is hot.
-- An estimate equals the tally, unless each of the path's four counters is shared with some other
-  path that has been called.
-- A path is hot by its 64th call in a period, whatever other calls come in between.
-- A path that gets 128 calls in one period is hot all through the next.
-- With the default period, at any size, a path that gets every call is hot from its 64th call on.
-- A path that's no longer called is cold after two halvings, unless each of its four counters is
-  shared with a path that's still called.
-- After any run of batches, every estimate and the moment of the next halving are just as if their
-  calls had come one at a time. So the rules above hold for batches too.
-- A batch of 1 does just what a single call does.
-- An estimate is the lowest of the path's four counters, which are in one block of 64.
-- A call raises only the lowest of its path's counters, by one, and never past 255. It leaves every
-  other counter of every block as it was, apart from the halving.
-- A halving comes once in each period, and makes each counter half of its own value, whatever its
-  neighbours hold.
-- The cache is never stale: each path in it has an estimate of 255.
-- The cache has at most 1,024 slots of 8 bytes. The numbers of blocks and of slots never change.
-- Making a sketch, `record`, `record_batch`, `estimate` and `is_hot` always finish and never panic,
-  given valid arguments and enough memory. See What's checked at run time, below.
+Each rule here holds for every key, size, period and run of calls that the package accepts. The proofs
+cover the vector code and the cache. Beside each rule is the function or the type that claims it.
 
-These hold for a shortlist of any size, with batches and takes at any moment.
-- A listed path's score is at least its number of calls since the last halving. If a path has had 64
-  or more such calls and isn't listed, the list is full, and every score in it is at least that number.
-- A path is never on the list twice.
-- A path is only taken while it's hot, and isn't taken again unless it has left the list and rejoined.
-- A shortlist never changes an estimate, or when a halving comes.
-- A batch of 1 does just what a single call does. A batch that's too large for the period's remaining
-  calls does just what two would: one of the calls that fit, and then one of the rest.
-- Each call, batch, halving and take changes the list just as the section on shortlists says, and a
-  take gives the right path.
-- No score wraps or stops, even in the longest period.
-- `hottest` returns the first paths in rank order, with their scores.
-- Making a `RankedSketch`, `record`, `record_batch`, `take_next`, `score` and `hottest` always finish
-  and never panic, again given valid arguments and enough memory.
+A *tally* is the exact count of a path's calls, capped at 255 and halved at the same moments.
+
+| A run of single calls | Its law in laws/calls.stet |
+|-|-|
+| An estimate is never below the tally, so a path whose tally is 64 or more is hot. | `never_below_tally` |
+| An estimate equals the tally, unless each of the path's four counters is shared with some other path that has been called. | `exact_with_own_counter` |
+| A path is hot by its 64th call in a period, whatever other calls come in between. | `hot_by_64th_call` |
+| A path that gets 128 calls in one period is hot all through the next. | `hot_through_next_period` |
+| A path that's no longer called is cold after two halvings, unless each of its four counters is shared with a path that's still called. | `cold_after_two_halvings` |
+| With the default period, at any size, a path that gets every call is hot from its 64th call on. | `hot_with_default_period` |
+
+| Batches | Its law in laws/batches.stet |
+|-|-|
+| After any run of batches, every estimate and the moment of the next halving are just as if their calls had come one at a time. So the rules for single calls hold for batches too. | `batches_are_like_calls` |
+| A batch of 1 does just what a single call does, with a shortlist or without. | `batch_of_one_is_a_call`, `ranked_batch_of_one_is_a_call` |
+| On a shortlist, a batch that's too large for the period's remaining calls does just what two would: one of the calls that fit, and then one of the rest. | `large_batch_is_its_parts` |
+
+| A shortlist of any size, with batches and takes at any moment | Its law in laws/shortlist.stet |
+|-|-|
+| A busy path is never overlooked. A listed path's score is at least its number of calls since the last halving. If a path has had 64 or more such calls and isn't listed, the list is full, and every score in it is at least that number. | `never_overlooked` |
+| A path isn't taken again unless it has left the list and rejoined. | `taken_once_per_stay` |
+| A shortlist never changes an estimate, or when a halving comes. | `shortlist_changes_no_estimate` |
+
+| Each step of a sketch | Its claim in hotpath.stet |
+|-|-|
+| An estimate is the lowest of the path's four counters, which are in one block of 64. | `Sketch.estimate` |
+| A call raises only the lowest of its path's counters, by one, and never past 255. It leaves every other counter of every block as it was, apart from the halving. | `Sketch.record` |
+| A halving comes once in each period, and makes each counter half of its own value, whatever its neighbours hold. | `Sketch.record` |
+| The cache is never stale: each path in it has an estimate of 255. | `Sketch` |
+| The cache has at most 1,024 slots of 8 bytes. The numbers of blocks and of slots never change. | `Sketch` |
+
+| Each step of a shortlist | Its claim in ranked.stet |
+|-|-|
+| Each call, batch and halving changes the list just as "How paths are scored" says. | `RankedSketch.record`, `record_batch` and `record_part`, with `Shortlist.least_score` in shortlist.stet |
+| A take gives the right path, and only one that's hot. | `RankedSketch.take_next` |
+| `hottest` returns the first paths in rank order, with their scores. | `RankedSketch.hottest` |
+| No score wraps or stops, even in the longest period. | `RankedSketch` |
+| A path is never on the list twice. | `Listings`, in listings.stet |
+
+Some calls are also proved always to finish and never to panic, given valid arguments and enough
+memory (see "What's checked at run time"). They are making either sketch, `record`, `record_batch`,
+`take_next`, `score`, `hottest`, and a `Sketch`'s `estimate` and `is_hot`.
 
 The compiler also checks, in this package's own native build, that `record`, `record_batch`,
 `take_next`, `score` and a `Sketch`'s `estimate` and `is_hot` never allocate.

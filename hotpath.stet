@@ -252,7 +252,7 @@ internal spec fn collide(key: u64, other: u64, row: Row, block_count: BlockCount
 }
 
 // The rule for a batch: first the calls that fit in the period, and then the rest as a new batch.
-// proved.stet shows that this ends just as its calls would, one at a time.
+// The law `batches_are_like_calls` shows that this ends just as its calls would, one at a time.
 internal spec fn Sketch.after_batch(self, key: u64, count: CallCount) -> Sketch {
   decreases count
 

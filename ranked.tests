@@ -366,11 +366,11 @@ test "one batch of 64 or more gets a path offered, and a smaller one doesn't" {
 // A burst of calls of one path, in turn or as a batch, and then some takes.
 data Burst { key: u64, calls: Int, takes: Int, is_batch: Bool = false }
 
-// Says whether the list gives a path its due, for its calls since the last halving.
-fn RankedSketch.does_justice(self, key: u64, calls: Int, places: Int) -> Bool {
-  if @score(key) is some(score) { return score >= calls }
+// Says whether the list overlooks a path, given its calls since the last halving.
+fn RankedSketch.overlooks(self, key: u64, calls: Int, places: Int) -> Bool {
+  if @score(key) is some(score) { return score < calls }
   listed = @hottest(places)
-  calls < 64 or (listed.size == places and listed.all(path => path.score >= calls))
+  calls >= 64 and (listed.size != places or listed.any(path => path.score < calls))
 }
 
 // Runs the bursts through a real shortlist and a plain one. It also checks the rules that must hold
@@ -415,7 +415,7 @@ fn expect_same_as_model(
     }
 
     expect paths.pairs(places) == model.pairs()
-    for key, calls in recent { expect paths.does_justice(key, calls, places) }
+    for key, calls in recent { expect not paths.overlooks(key, calls, places) }
   }
 }
 
