@@ -169,7 +169,7 @@ A shortlist takes 60 bytes a place, which `byte_size()` includes, and at most 12
 bench/main.stet is a busy machine that makes 500 million calls over a million paths. It tests each
 answer for hot, and after every 50 calls asks about one more path.
 
-    stet build bench/main.stet -o tmp/bench && tmp/bench skewed && tmp/bench even
+    stet build bench/main.stet -o tmp/bench && tmp/bench bursty && tmp/bench even
 
 | Load | Time on one core of a shared 2.1 GHz Xeon, median of five | Before tuning |
 |-|-|-|

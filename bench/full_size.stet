@@ -1,39 +1,23 @@
-// Runs a hundred million calls over a million paths through a default sketch, once for each kind of
-// load. It times the sketch, and checks every estimate against an exact tally and against the plain
-// sketch's.
+// Runs a hundred million calls over a million paths through a default sketch, with an even load and
+// then a skewed one. It times the sketch, and checks every estimate against an exact tally and
+// against the plain sketch's.
 import hotpath { Sketch }
 import random
 import ../checks/plain { PlainSketch }
+import ./loads { Load, full_size_lap_calls, full_size_laps, path_count, path_of }
 
-pub const path_count = 1_000_000
 const block_count = 32_768
 const period = 1_048_576
-
-// The calls are made up a lap at a time, so that the sketch can be timed alone.
-pub const lap_count = 1000
-pub const calls_per_lap = 100_000
 
 // The spec asks for all the calls in seconds. They take one or two, or about 30 with no vectors.
 // This limit is on the pace of the quickest lap, which a busy machine hardly changes.
 const time_limit = 10s
 
-// In an even load all paths are equally likely, which is the worst case for the processor's cache.
-// In a skewed one the nth favourite gets a share of about 1/n, and the favourites change ten times.
-pub type Load = even | skewed
+const calls = full_size_laps * full_size_lap_calls
 
-pub fn pick_path(load: Load, lap: Int, edit rng: random.Rng) -> Int {
-  match load {
-    :even => rng.below(path_count)
-    :skewed => {
-      rank = F64(path_count).pow(rng.float()).to_int() else panic("the rank is finite")
-      phase = lap * 10 / lap_count
-      (rank + phase * (path_count / 10)) % path_count
-    }
-  }
-}
-
-// A key looks like the address of a function.
-pub fn key_of(path: Int) -> u64 { u64(0x7f00_0000_0000 + 16 * path) }
+// Each load, and the most estimates that may run high in it. A hash that bunched paths together
+// would never run low, but it would go over these limits.
+const too_high_limits: List<(Load, Int)> = [(:even, calls / 3), (:skewed, calls / 100)]
 
 // The table of every path that the sketch does without.
 type Tallies { counts: List<u8> = List.filled(path_count, 0), calls: Int = 0 }
@@ -71,18 +55,19 @@ fn Report.add(edit self, estimate: u8, plain_estimate: u8, tally: u8) {
 fn run(load: Load) -> Report {
   var sketch = Sketch(), plain_sketch = PlainSketch(block_count, period), tallies = Tallies {}
   var report = Report {}, rng = random.new(1)
-  var paths = List.filled(calls_per_lap, 0), estimates = List.filled(calls_per_lap, u8(0))
-  for lap in 0..lap_count {
-    for edit path in paths { path = pick_path(load, lap, edit rng) }
+  var keys = List.filled(full_size_lap_calls, u64(0))
+  var estimates = List.filled(full_size_lap_calls, u8(0))
+  for lap in 0..full_size_laps {
+    load.make_keys(lap, full_size_laps, edit keys, edit rng)
 
     start = Clock.monotonic()
-    for at, path in paths { estimates[at] = sketch.record(key_of(path)) }
+    for at, key in keys { estimates[at] = sketch.record(key) }
     spent = Clock.monotonic() - start
     report.time += spent
     report.quickest_lap = min(report.quickest_lap, spent)
 
-    for at, path in paths {
-      report.add(estimates[at], plain_sketch.record(key_of(path)), tallies.record(path))
+    for at, key in keys {
+      report.add(estimates[at], plain_sketch.record(key), tallies.record(path_of(key)))
     }
   }
 
@@ -90,9 +75,8 @@ fn run(load: Load) -> Report {
 }
 
 fn main() -> u8 {
-  calls = lap_count * calls_per_lap
   var passed = true
-  for load in Load.all {
+  for (load, too_high_limit) in too_high_limits {
     report = run(load)
     Console.print("{load.name}: {calls.with_commas()} calls in {report.time.ms()} ms")
     Console.print("  unlike the plain sketch's: {report.unlike_plain.with_commas()}")
@@ -101,19 +85,13 @@ fn main() -> u8 {
     Console.print("  hot by the tally: {report.hot.with_commas()}")
     Console.print("  called hot, but far from it: {report.far_from_hot.with_commas()}")
 
-    // A hash that bunched paths together would never run low, but it would go over these limits.
-    too_high_limit = match load {
-      :even => calls / 3
-      :skewed => calls / 100
-    }
-
     is_wrong = report.unlike_plain > 0 or report.too_low > 0
     if is_wrong or report.too_high > too_high_limit or report.far_from_hot > 100 {
       Console.print("  FAILED")
       passed = false
     }
 
-    if report.quickest_lap * lap_count > time_limit {
+    if report.quickest_lap * full_size_laps > time_limit {
       Console.print("  FAILED: even the quickest lap took {report.quickest_lap}")
       passed = false
     }

@@ -1,48 +1,17 @@
 // Times a default sketch under a busy machine, which hands it one key at a time, tests each answer
 // for hot as it comes back, and now and then asks about a path without counting a call.
 //
-//     stet build bench/main.stet -o tmp/bench && tmp/bench skewed && tmp/bench even
+//     stet build bench/main.stet -o tmp/bench && tmp/bench bursty && tmp/bench even
 import hotpath { Sketch }
 import random
+import ./loads { Load }
 
-const path_count = 1_000_000
-
-// The keys are made up a lap at a time, so that the sketch can be timed alone. A lap is small,
-// so that it doesn't push the counters out of the processor's cache.
+// A lap is short, so that its keys don't push the counters out of the processor's cache.
 const lap_count = 250_000
 const calls_per_lap = 2000
 
 // After each run of this many calls, the machine asks about one path.
 const calls_per_question = 50
-
-// In a skewed load the nth favourite gets a share of about 1/n, half of the picks are repeated in a
-// short burst, and the favourites change ten times. In an even one all paths are equally likely.
-type Load = skewed | even
-
-// A key looks like the address of a function.
-fn key_of(path: Int) -> u64 { u64(0x7f00_0000_0000 + 16 * path) }
-
-// The ranks from each power of two to the next get the same share.
-fn pick_rank(edit rng: random.Rng) -> Int {
-  first = 1 << rng.below(20)
-  first + rng.below(min(first, path_count + 1 - first))
-}
-
-fn make_keys(load: Load, lap: Int, edit keys: [u64], edit rng: random.Rng) {
-  match load {
-    :even => for edit key in keys { key = key_of(rng.below(path_count)) }
-    :skewed => {
-      phase = lap * 10 / lap_count
-      var at = 0
-      while at < keys.size {
-        path = (pick_rank(edit rng) + phase * (path_count / 10)) % path_count
-        end = min(at + if rng.chance(0.5) { rng.between(2, 8) } else { 1 }, keys.size)
-        keys[at..end].fill(key_of(path))
-        at = end
-      }
-    }
-  }
-}
 
 type Machine {
   sketch: Sketch,
@@ -75,8 +44,8 @@ fn time(load: Load) {
   var machine = Machine { sketch: Sketch() }, rng = random.new(1), spent = 0s
   var keys = [u64(0); calls_per_lap], questions = [u64(0); calls_per_lap / calls_per_question]
   for lap in 0..lap_count {
-    make_keys(load, lap, edit keys, edit rng)
-    make_keys(load, lap, edit questions, edit rng)
+    load.make_keys(lap, lap_count, edit keys, edit rng)
+    load.make_keys(lap, lap_count, edit questions, edit rng)
 
     start = Clock.monotonic()
     machine.run(keys, questions)
@@ -98,6 +67,6 @@ fn main() -> u8 {
 }
 
 fn usage() -> u8 {
-  Log.line("usage: bench skewed|even")
+  Log.line("usage: bench even|skewed|bursty")
   2
 }

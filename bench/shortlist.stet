@@ -3,7 +3,7 @@
 // counts.
 import hotpath { BlockCount, PlaceCount, RankedSketch }
 import random
-import ./full_size { Load, calls_per_lap, key_of, lap_count, path_count, pick_path }
+import ./loads { Load, full_size_lap_calls, full_size_laps, key_of, path_count, path_of }
 
 const calls_per_take = 50
 
@@ -39,15 +39,15 @@ fn count_overlooked(sketch: RankedSketch, places: PlaceCount, recent: [Int]) -> 
 }
 
 fn run(setup: Setup, load: Load, places: PlaceCount) -> Report {
-  var sketch = RankedSketch(places, setup.block_count, setup.laps_per_period * calls_per_lap)
+  var sketch = RankedSketch(places, setup.block_count, setup.laps_per_period * full_size_lap_calls)
   var report = Report {}, rng = random.new(1)
-  var paths = List.filled(calls_per_lap, 0), recent = List.filled(path_count, 0)
-  for lap in 0..lap_count {
-    for edit path in paths { path = pick_path(load, lap, edit rng) }
+  var keys = List.filled(full_size_lap_calls, u64(0)), recent = List.filled(path_count, 0)
+  for lap in 0..full_size_laps {
+    load.make_keys(lap, full_size_laps, edit keys, edit rng)
 
     start = Clock.monotonic()
-    for calls in paths.chunks(calls_per_take) {
-      for path in calls { _ = sketch.record(key_of(path)) }
+    for calls in keys.chunks(calls_per_take) {
+      for key in calls { _ = sketch.record(key) }
       if sketch.take_next() is some(key) {
         report.takes += 1
         report.cold_takes += Int(not sketch.is_hot(key))
@@ -56,7 +56,7 @@ fn run(setup: Setup, load: Load, places: PlaceCount) -> Report {
 
     report.lap_times.push(Clock.monotonic() - start)
 
-    for path in paths { recent[path] += 1 }
+    for key in keys { recent[path_of(key)] += 1 }
     if sketch.sketch.calls_left == 0 {
       report.overlooked += count_overlooked(sketch, places, recent)
       report.most_listed = max(report.most_listed, sketch.hottest(places).size)
@@ -89,8 +89,8 @@ fn main() -> u8 {
 
   // A busy machine hardly changes the quickest lap. The early ones have little on the list.
   quickest = report.lap_times.last_items(50).min() else panic("there are laps")
-  Console.print("  at the pace of the quickest late lap: {(quickest * lap_count).ms()} ms")
-  if quickest * lap_count > setup.time_limit {
+  Console.print("  at the pace of the quickest late lap: {(quickest * full_size_laps).ms()} ms")
+  if quickest * full_size_laps > setup.time_limit {
     Console.print("  FAILED: the limit is {setup.time_limit}")
     return 1
   }
@@ -99,6 +99,6 @@ fn main() -> u8 {
 }
 
 fn usage() -> u8 {
-  Log.line("usage: shortlist usual|long|overrun even|skewed PLACES")
+  Log.line("usage: shortlist usual|long|overrun even|skewed|bursty PLACES")
   2
 }
