@@ -1,10 +1,7 @@
 #!/bin/sh
 # Checks that each block lies on one cache line in a built program, with each of Stet's allocators.
 set -e
-if ! command -v valgrind >/dev/null; then
-  echo "valgrind isn't installed" >"${SKIP_FILE:-/dev/stderr}"
-  exit 0
-fi
+. checks/valgrind.sh
 
 stet build checks/cache_lines/judge.stet -o tmp/judge
 for probe in small_runtime full_runtime; do

@@ -2,10 +2,7 @@
 # Limits the instructions that each kind of call takes, in each optimised build. A busy machine
 # doesn't change that count, so its limit can be much tighter than one on time.
 set -e
-if ! command -v valgrind >/dev/null; then
-  echo "valgrind isn't installed" >"${SKIP_FILE:-/dev/stderr}"
-  exit 0
-fi
+. checks/valgrind.sh
 
 calls=200000
 limit=200
@@ -13,9 +10,8 @@ status=0
 for option in "" --min; do
   stet build $option checks/instructions.stet -o tmp/instructions
   for call in record_scattered record_busy estimate is_hot; do
-    valgrind --quiet --tool=callgrind --callgrind-out-file=tmp/instructions.out \
-      tmp/instructions $call $calls >/dev/null
-    each=$(($(sed -n 's/^totals: //p' tmp/instructions.out) / calls))
+    total=$(count_instructions tmp/instructions $call $calls)
+    each=$((total / calls))
     echo "${option:-plain} build, $call: $each instructions a call"
     if [ "$each" -gt $limit ]; then
       echo "  FAILED: the limit is $limit"
