@@ -1,6 +1,6 @@
+// Examples of a RankedSketch's rules. shortlist.tests compares it with a plain model.
 import random
 import sim
-import ./checks/plain_shortlist { PlainShortlist }
 
 // In a sketch of one block, these two keys share all four counters.
 const twin: u64 = 196
@@ -17,6 +17,24 @@ fn RankedSketch.pairs(self, count: Int = 10) -> List<(u64, u64)> {
 
 fn RankedSketch.takes(edit self, times: Size) -> List<u64?> {
   List.filled_by(times, _ => @take_next())
+}
+
+// Calls other paths, once each, until the next call would bring a halving.
+fn RankedSketch.finish_period(edit self) {
+  while @sketch.calls_left > 0 { _ = @record(1000 + u64(@sketch.calls_left)) }
+}
+
+// Loops take turns to report their counts, with a take after each. Returns how many gave a path.
+fn RankedSketch.offers(edit self, counts: [CallCount], rounds: Int) -> Int {
+  var offers = 0
+  for _ in 0..rounds {
+    for at, count in counts {
+      _ = @record_batch(u64(at + 1), count)
+      offers += Int(@take_next() is not none)
+    }
+  }
+
+  offers
 }
 
 test "scores go past 255, and rank paths whose estimates can't" {
@@ -117,11 +135,6 @@ test "a path that leaves before it's taken is never offered" {
   paths.call(1, times: 64)
   for key in 100..165 { _ = paths.record(u64(key)) }
   expect paths.pairs() == [] and paths.take_next() is none
-}
-
-// Calls other paths, once each, until the next call would bring a halving.
-fn RankedSketch.finish_period(edit self) {
-  while @sketch.calls_left > 0 { _ = @record(1000 + u64(@sketch.calls_left)) }
 }
 
 test "a path that's halved to 63 scores 63, though the call that halves it makes it hot" {
@@ -320,19 +333,6 @@ test "a copy has its own counters, scores and takes" {
   expect original.takes(3) == [1, 2, none]
 }
 
-// Loops take turns to report their counts, with a take after each. Returns how many gave a path.
-fn RankedSketch.offers(edit self, counts: [CallCount], rounds: Int) -> Int {
-  var offers = 0
-  for _ in 0..rounds {
-    for at, count in counts {
-      _ = @record_batch(u64(at + 1), count)
-      offers += Int(@take_next() is not none)
-    }
-  }
-
-  offers
-}
-
 test "long loops are offered at every turn, unless the period is as long as their round" {
   (period, offers): (Period?, Int) = each((none, 500), (5_000_000, 5))
   var paths = RankedSketch(places: 4096, period: period)
@@ -361,110 +361,6 @@ test "one batch of 64 or more gets a path offered, and a smaller one doesn't" {
   (count, offers) = each((1000, 1000), (64, 1000), (63, 0), (1, 0))
   var paths = RankedSketch(places: 4096)
   expect paths.offers(List.filled(1000, count), rounds: 1) == offers
-}
-
-// A burst of calls of one path, in turn or as a batch, and then some takes.
-data Burst { key: u64, calls: Int, takes: Int, is_batch: Bool = false }
-
-// Says whether the list overlooks a path, given its calls since the last halving.
-fn RankedSketch.overlooks(self, key: u64, calls: Int, places: Int) -> Bool {
-  if @score(key) is some(score) { return score < calls }
-  listed = @hottest(places)
-  calls >= 64 and (listed.size != places or listed.any(path => path.score < calls))
-}
-
-// Runs the bursts through a real shortlist and a plain one. It also checks the rules that must hold
-// against exact counts, in case both have the same mistake.
-fn expect_same_as_model(
-  places: PlaceCount,
-  block_count: BlockCount,
-  period: Period,
-  bursts: [Burst],
-) {
-  var paths = RankedSketch(places, block_count, period)
-  var model = PlainShortlist(places, block_count, period)
-  var total = 0, recent = Map<u64, Int>(), taken = Set<u64>()
-  for burst in bursts {
-    for _ in 0..burst.calls {
-      if total % period == 0 { recent.clear() }
-      total += 1
-      recent.increment(burst.key)
-      if burst.is_batch { continue }
-
-      expect paths.record(burst.key) == model.record(burst.key)
-      expect paths.score(burst.key) == model.score(burst.key)
-      taken.retain(key => paths.score(key) is not none)
-    }
-
-    if burst.is_batch {
-      expect paths.record_batch(burst.key, burst.calls)
-        == model.record_batch(burst.key, burst.calls)
-      taken.retain(key => paths.score(key) is not none)
-
-      // If a halving came, the path may have left and then joined again.
-      if (total - 1) % period < burst.calls { _ = taken.swap_remove(burst.key) }
-    }
-
-    for _ in 0..burst.takes {
-      next = paths.take_next()
-      expect next == model.take_next()
-      if next is some(key) {
-        expect paths.is_hot(key) and not taken.has(key)
-        taken.add(key)
-      }
-    }
-
-    expect paths.pairs(places) == model.pairs()
-    for key, calls in recent { expect not paths.overlooks(key, calls, places) }
-  }
-}
-
-test "it agrees with the plain shortlist on bursts" (count: u8) {
-  bursts = List.filled_by(count % 16, _ => Burst {
-    key: sim.one_of([0, u64.max_value(), u64(Sim.below(8))]),
-    calls: sim.one_of([1, 63, 64, 127, 128, 255, Sim.below(300)]),
-    takes: Sim.below(3),
-  })
-
-  period = sim.one_of([64, 100, 256, 1 + Sim.below(2000)])
-  expect_same_as_model(1 + Sim.below(6), sim.one_of([1, 64]), period, bursts)
-}
-
-// In a crowded sketch, paths are hot that have hardly been called, and one call can raise several
-// estimates.
-test "it agrees with the plain shortlist when the sketch is crowded" {
-  var rng = random.new(1)
-  bursts = List.filled_by(300, _ => Burst {
-    key: u64(rng.below(if rng.chance(0.5) { 10 } else { 80 })),
-    calls: 1 + rng.below(60),
-    takes: Int(rng.chance(0.2)),
-  })
-
-  expect_same_as_model(each(1, 7, 100), 1, each(500, 1500, 10_000), bursts)
-}
-
-test "it agrees with the plain shortlist on batches among single calls" (count: u8) {
-  bursts = List.filled_by(count % 16, _ => Burst {
-    key: sim.one_of([0, u64.max_value(), u64(Sim.below(8))]),
-    calls: sim.one_of([1, 2, 63, 64, 192, 255, 256, 1 + Sim.below(100), 1 + Sim.below(700)]),
-    takes: Sim.below(3),
-    is_batch: Sim.below(4) > 0,
-  })
-
-  period = sim.one_of([64, 100, 256, 1 + Sim.below(2000), 100_000])
-  expect_same_as_model(1 + Sim.below(6), sim.one_of([1, 64]), period, bursts)
-}
-
-test "it agrees with the plain shortlist on batches when the sketch is crowded" {
-  var rng = random.new(1)
-  bursts = List.filled_by(200, _ => Burst {
-    key: u64(rng.below(if rng.chance(0.5) { 10 } else { 80 })),
-    calls: 1 + rng.below(if rng.chance(0.1) { 600 } else { 60 }),
-    takes: Int(rng.chance(0.2)),
-    is_batch: true,
-  })
-
-  expect_same_as_model(each(1, 7, 100), 1, each(500, 1500, 10_000), bursts)
 }
 
 test "a batch of 1 does just what a single call does" {
