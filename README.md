@@ -1,40 +1,100 @@
 # hotpath
-Tells a virtual machine which call paths are hot right now, without a table of the paths that it has
-seen. Hand it a path's key on every call, and it returns an estimate of that path's recent calls. It
-takes 2 MiB, fixed at creation, and 10 to 15 ns a call.
+This package tells a virtual machine which call paths are worth optimising right now, without a table
+of every path that it has seen. The machine hands it a path's key on every call. A key can be any
+`u64` that stands for a call path.
 
-Add it to your program with `stet add PATH/TO/THIS/FOLDER vm/hotpath`, and then:
+- A `Sketch` returns an *estimate* of that path's recent calls, which stops at 255. A path is *hot*
+  from an estimate of 64. Every estimate is halved once in each *period*, which is a number of calls,
+  so old favourites cool. By default a sketch takes 2 MiB, fixed at creation, and 10 to 15 ns a call.
+- A `RankedSketch` gives the same estimates, and also keeps a *shortlist* of the hottest paths. It
+  says which path to optimise next, and remembers which it has offered.
+
+An estimate can run high, but it's proved never to fall below an exact count that's capped and halved
+in the same way, so a hot path is never missed. The shortlist's rules are proved too. Speed, memory
+and how often estimates run high are only tested. "What's proved" and "What's only tested" have the
+details.
+
+## Getting started
+Make a program, and add the package to it:
+
+    stet new machine tool empty
+    cd machine
+    stet add PATH/TO/THIS/FOLDER vm/hotpath
+
+Put this in src/main.stet. It records each call, and then takes the next path to optimise, if any.
+
+```stet
+import vm/hotpath { RankedSketch }
+
+fn main() {
+  var sketch = RankedSketch(places: 4096)
+  for call in 1..=1000 {
+    // Path 1 gets most of the calls, path 2 gets about a fifth, and path 3 gets only ten.
+    key: u64 = if call % 100 == 0 { 3 } else if call % 5 == 0 { 2 } else { 1 }
+    _ = sketch.record(key)
+    if sketch.take_next() is some(next) { Console.print("call {call}: optimise path {next}") }
+  }
+
+  for path in sketch.hottest(10) { Console.print("path {path.key} scores {path.score}") }
+}
+```
+
+`stet run` then prints this. Each busy path is offered once, at its 64th call, and path 3 never is.
+
+```text
+call 79: optimise path 1
+call 335: optimise path 2
+path 1 scores 800
+path 2 scores 190
+```
+
+`stet run` doesn't optimise, so use `stet build` to time a program, and `stet release` to ship it.
+
+A machine that only needs to know whether a path is hot can use a `Sketch`, which has no shortlist
+and pays nothing for one:
 
     import vm/hotpath { Sketch }
 
     fn main() {
       var sketch = Sketch()
-      key: u64 = 0x7f00_1234  // This can be any number that stands for a call path.
       for call in 1..=100 {
-        if sketch.record(key) >= hotpath.hot_estimate {
+        if sketch.record(0x7f00_1234) >= hotpath.hot_estimate {
           Console.print("hot at call {call}")  // It's call 64.
           break
         }
       }
     }
 
-| Call | What it does |
-|-|-|
-| `Sketch()` | Makes a sketch of 2 MiB that halves every 1,048,576 calls. |
-| `Sketch(block_count: 1024, period: 50_000)` | Chooses the size, in blocks of 64 bytes, and the calls between halvings. Without a period, it's 32 calls for each block, and at least 128. |
-| `record(key)` | Counts a call, and returns the path's new estimate, from 1 to `max_estimate`, which is 255. |
-| `record_batch(key, count)` | Counts 1 to 1,000,000 calls at once, and returns the path's new estimate. |
-| `estimate(key)` | Returns the estimate, and counts nothing. |
-| `is_hot(key)` | Says whether the estimate is at least `hot_estimate`, which is 64. |
-| `byte_size()` | Returns the memory that the counters take. A cache adds at most 8 KiB. See Memory, below. |
-| `period`, `calls_left` | Are the calls in a period, and those that are left before the next halving. |
-
-demo/main.stet is a small machine that makes keys from its call sites, and whose hot paths change as
-it runs. It uses a shortlist to choose what to optimise:
+For a longer example, demo/main.stet is a small machine that makes keys from its call sites, and
+whose hot paths change as it runs. Run it from this folder:
 
     stet build demo/main.stet -o tmp/demo && tmp/demo
 
-## Several calls at once
+## What you can call
+| On a `Sketch` | What it does |
+|-|-|
+| `Sketch()` | Makes a sketch of 2 MiB that halves every 1,048,576 calls. |
+| `Sketch(block_count: 1024, period: 50_000)` | Chooses the size, in blocks of 64 bytes, and the calls between halvings. |
+| `record(key)` | Counts a call, and returns the path's new estimate, from 1 to `max_estimate`, which is 255. |
+| `record_batch(key, count)` | Counts a *batch* of 1 to 1,000,000 calls at once, and returns the path's new estimate. |
+| `estimate(key)` | Returns the estimate, and counts nothing. |
+| `is_hot(key)` | Says whether the estimate is at least `hot_estimate`, which is 64. |
+| `byte_size()` | Returns the memory that the counters take. A cache adds at most 8 KiB, as "Memory" explains. |
+| `period`, `calls_left` | Are the calls in a period, and those that are left before the next halving. |
+
+| On a `RankedSketch` | What it does |
+|-|-|
+| `RankedSketch(places: 4096)` | Makes a sketch with an empty shortlist of 1 to 65,536 *places*, each for one path. It takes `block_count` and `period` too. |
+| `record(key)`, `record_batch(key, count)`, `estimate(key)`, `is_hot(key)` | Do what they do on a `Sketch`. |
+| `take_next()` | Returns the first path in rank order that scores 64 or more and hasn't been taken since it joined, or none. The path stays listed, and keeps scoring. |
+| `hottest(count)` | Returns the first `count` paths in rank order, each with a `key` and a `score`, or fewer if fewer are listed. It sorts a copy of the list, so it's for an occasional report. |
+| `score(key)` | Returns a path's score, or none if it isn't listed. |
+| `byte_size()` | Returns the memory that the counters and the places take. |
+| `sketch` | Is the `Sketch` inside, to read its `period` and `calls_left`. |
+
+Only `record` and `record_batch` count calls. Neither sketch has a lock, so give each thread its own.
+
+### Batches
 When a loop reports its turns, record them as a batch:
 
     var sketch = Sketch(block_count: 1024, period: 100)
@@ -47,67 +107,26 @@ time. A batch that's too large for the period's remaining calls is counted in pa
 fit, and then the rest as a new batch. A count outside 1 to 1,000,000 panics, so skip a loop that
 made no turns, split a longer one, or check the number with `CallCount.of(n)`.
 
-Halvings aside, a batch takes about as long as a single call. On a shortlist, that's a call that makes
-the same change to the list, and **large batches make such changes more common,** since they make
-their paths hot. Over a million equally likely paths, with 65,536 places and no halving, a batch of 1
-took 20 ns, and one of 64 took 270.
+### What's checked at run time
+A size or period below 1 is the caller's mistake, and panics where it's passed. So is a number of
+places outside 1 to 65,536, a batch's count outside 1 to 1,000,000, or a negative count for `hottest`.
+`BlockCount.of(n)`, `Period.of(n)`, `PlaceCount.of(n)` and `CallCount.of(n)` check a number from
+outside. A size that doesn't fit in memory ends the program, and not always at creation: Linux only
+supplies a page when it's first used, which for most pages of a huge sketch is the first halving.
 
-**Any batch of 64 or more that fits in the period makes its path hot at once.** So don't record a
-sample as a batch of the calls that it stands for, or a path that was seen just once is offered for
-optimising. **A machine that samples should count each sample as one call,** with `record`. A path is
-then hot by its 64th sample in a period, and the period is a number of samples too.
+## Choosing the size, the period and the places
+### The size
+The default of 32,768 blocks is enough for a million paths. In a sketch that's too small, paths share
+counters, so cold paths look hot and a shortlist slows down.
 
-## A shortlist of the hottest paths
-A `RankedSketch` also says which paths to optimise first, and remembers which it has offered. Its
-estimates are just those of a `Sketch`, which has no shortlist and pays nothing for one.
+### The period
+Unless you choose one, the period is 32 calls for each block, and at least 128. A path is hot by its
+64th call in a period, and one that gets 128 calls in every period stays hot. A path that's no longer
+called is cold after two halvings, unless other paths keep all four of its counters up.
 
-    var sketch = RankedSketch(places: 4096)
-    for key in calls {
-      _ = sketch.record(key)
-      if sketch.take_next() is some(next) { optimise(next) }
-    }
-
-| Call | What it does |
-|-|-|
-| `RankedSketch(places: 4096)` | Makes a sketch with an empty shortlist of 1 to 65,536 places. It takes `block_count` and `period` too. |
-| `record(key)`, `record_batch(key, count)`, `estimate(key)`, `is_hot(key)` | Are as above. |
-| `hottest(count)` | Returns the first `count` paths in rank order, each with a `key` and a `score`, or fewer if fewer are listed. It sorts a copy of the list, so it's for an occasional report. |
-| `score(key)` | Returns a path's score, or none if it isn't listed. |
-| `take_next()` | Returns the first path in rank order that scores 64 or more and hasn't been taken since it joined, or none. The path stays listed, and keeps scoring. |
-| `byte_size()` | Returns the memory that the counters and the places take. |
-| `sketch` | Is the `Sketch` inside, to read its `period` and `calls_left`. |
-
-### How paths are scored
-Only `record` and `record_batch` count calls. Paths rank by score, highest first, and then by key,
-smallest first. A score goes past 255. After a call, or each part of a batch, has been counted, the
-path's new estimate decides:
-- A listed path's score rises by one, or by the count.
-- An unlisted path that's hot joins in a free place, with its estimate as its score.
-- With no free place, it replaces the last-ranked path if its estimate is above that path's score,
-  or is 255. It scores its estimate or the replaced score plus one, whichever is higher.
-- A score is never below the path's calls since the last halving. So **a path that a batch lists can
-  start above 255**, as a new path does at 5,000 after a batch of 5,000. It scores at least the count
-  plus the most calls that it can have had before. That's the lowest of the period's calls so far, its
-  earlier estimate unless that's 255, and 63, or in a full list the last-ranked score if it's higher.
-
-At a halving, each listed path's halved estimate decides. From 64 up, its score is halved. From 32
-to 63, that estimate becomes its score, so a path that hovers around hot isn't offered again every
-period. Below 32 it leaves. A path that leaves or is replaced can be taken again if it rejoins.
-
-### How many places
-Choose more places than there are paths that are hot, or lately were, at one time. **4,096 is a good
-start** for a default sketch, and takes 240 KiB. Collisions aside, one place for every 16 calls of
-the period is enough for any load. Unused places cost no time.
-
-**With too few places, scores run high and paths are offered repeatedly.** Busy paths keep replacing
-each other, and each starts from the score of the one that it replaced, as a path that hasn't been
-taken. If `hottest(places)` fills every place, try more. If it doesn't, and paths are still offered
-repeatedly, the period may be too short (see below). In 100 million calls of a skewed load, with a
-take after every 50, at most 3,447 paths wanted a place at once:
-
-| Places | 64 | 256 | 1,024 | 4,096 or more |
-|-|-|-|-|-|
-| Takes that gave a path | 1,748,838 | 991,355 | 42,539 | 28,021 |
+A longer period finds rarer paths, but notices a change later, and crowds the counters more.
+**With a period of 32 or less, no path is ever hot,** since an estimate stays under twice the period.
+Below 128, even a path that gets every call can turn cold again at a halving.
 
 ### The period, when batches are large
 **A long loop is offered again at every turn if it cools off the list between its turns,** and more
@@ -119,6 +138,29 @@ start of one of a loop's batches to the start of its next. A loop that reports 6
 then never cools off the list. For five loops that take turns to report 1,000,000 calls, that's a
 period of 5,000,000. In 500 batches, with a take after each, it gives five offers, where the default
 period gives 500.
+
+### How many places
+Choose more places than there are paths that are hot, or lately were, at one time. **4,096 is a good
+start** for a default sketch, and takes 240 KiB. Collisions aside, one place for every 16 calls of
+the period is enough for any load. Unused places cost no time.
+
+**With too few places, scores run high and paths are offered repeatedly.** Busy paths keep replacing
+each other, and each starts from the score of the one that it replaced, as a path that hasn't been
+taken. If `hottest(places)` fills every place, try more. If it doesn't, and paths are still offered
+repeatedly, the period may be too short for the batches. In 100 million calls of a skewed load, with a
+take after every 50, at most 3,447 paths wanted a place at once:
+
+| Places | 64 | 256 | 1,024 | 4,096 or more |
+|-|-|-|-|-|
+| Takes that gave a path | 1,748,838 | 991,355 | 42,539 | 28,021 |
+
+### If the machine samples its calls
+**Count each sample as one call,** with `record`. A path is then hot by its 64th sample in a period,
+and the period is a number of samples too.
+
+Don't record a sample as a batch of the calls that it stands for. **Any batch of 64 or more that fits
+in the period makes its path hot at once,** so a path that was seen just once would be offered for
+optimising.
 
 ## Shipping
 Release your program with `stet release`, as usual. Stet proves many of the package's claims again in
@@ -137,26 +179,39 @@ counters, and one counter in each of the block's four rows. The estimate is the 
 A call raises only the counters that are at that lowest value, and they stop at 255. After each
 period, the next call first halves every counter, rounding down.
 
-So a path is hot by its 64th call in a period, and one that gets 128 calls in every period stays hot.
-A path that's no longer called is cold after two halvings, unless other paths keep all four of its
-counters up.
-
-- A longer period finds rarer paths, but notices a change later, and crowds the counters more.
-- **With a period of 32 or less, no path is ever hot,** since an estimate stays under twice the
-  period. Below 128, even a path that gets every call can turn cold again at a halving.
-- Paths that reach 255 can't be ranked by their estimates. A shortlist's scores can rank them.
-- The hash has no secret, so someone who chooses keys can make a cold path look hot. They can't make
-  an estimate fall below its tally.
-- A sketch has no lock. Give each thread its own.
+**The hash has no secret,** so someone who chooses keys can make a cold path look hot. They can't make
+an estimate fall below its exact count.
 
 A shortlist finds a path by a hash table (listings.stet). A tree over its places knows the last-ranked
-path and the next to take (ranking.stet). shortlist.stet has the rules.
+path and the next to take (ranking.stet). The rules for scores are in shortlist.stet.
+
+### How paths are scored
+Paths that reach 255 can't be ranked by their estimates, so each listed path has a *score*, which goes
+past 255. Paths rank by score, highest first, and then by key, smallest first.
+
+After a call, or each part of a batch, has been counted, the path's new estimate decides:
+- A listed path's score rises by one, or by the count.
+- An unlisted path that's hot joins in a free place, with its estimate as its score.
+- With no free place, it replaces the last-ranked path if its estimate is above that path's score,
+  or is 255. It scores its estimate or the replaced score plus one, whichever is higher.
+
+A score is never below the path's calls since the last halving. So **a path that a batch lists can
+start above 255,** as a new path does at 5,000 after a batch of 5,000. If the count is 2 or more, its
+first score is raised, where it's lower, to the count plus the most calls that the path can have had
+before. That's the lowest of these:
+- The period's calls so far.
+- The path's earlier estimate, unless that's 255.
+- 63, or in a full list the last-ranked score if that's higher.
+
+At a halving, each listed path's halved estimate decides. From 64 up, its score is halved. From 32
+to 63, that estimate becomes its score, so a path that hovers around hot isn't offered again every
+period. Below 32 it leaves. A path that leaves or is replaced can be taken again if it rejoins.
 
 ## Memory
-Besides `byte_size()`, and whatever the allocator rounds up, a sketch takes:
-- A cache of 8 bytes for each 32 blocks, which is 0.4%. It's at least 8 bytes and at most 8 KiB.
-- At most 128 bytes for its own fields.
-- With 5, 6, 10 to 12 or 17 to 21 blocks, up to 320 bytes of unused blocks. Stet can't ask for
+A sketch takes a little more than `byte_size()`, besides whatever the allocator rounds up:
+- Its cache takes 8 bytes for each 32 blocks, which is 0.4%. That's at least 8 bytes and at most 8 KiB.
+- Its own fields take at most 128 bytes.
+- With 5, 6, 10 to 12 or 17 to 21 blocks, it has up to 320 bytes of unused blocks. Stet can't ask for
   aligned memory, and at just those sizes its allocator could put each block across two cache lines.
 
 With that padding, each block lies on one cache line in a Stet program on x86-64 Linux. On another
@@ -171,10 +226,10 @@ answer for hot, and after every 50 calls asks about one more path.
 
     stet build bench/main.stet -o tmp/bench && tmp/bench bursty && tmp/bench even
 
-| Load | Time on one core of a shared 2.1 GHz Xeon, median of five | Before tuning |
-|-|-|-|
-| A few favourites, which change and come in bursts | 5.5 s | 8.7 s |
-| All paths equally likely | 7.4 s | 9.2 s |
+| Load | Time on one core of a shared 2.1 GHz Xeon, median of five |
+|-|-|
+| `bursty`: a few favourites, which change and come in bursts | 5.5 s |
+| `even`: all paths equally likely | 7.4 s |
 
 The program peaks at 2.1 MB. Three things make it fast, and none of them changes an answer:
 - `record` is inlined into its caller, and updates a block as two vectors (block.stet).
@@ -191,8 +246,7 @@ These cases are slower:
 - **A batch does every halving that its calls would.** With the default period and size that's at
   most one. With that size and a period of 1, a batch of 1,000,000 took 85 s.
 - The first call can take 0.5 ms, while Linux clears the huge page.
-- With about 2,000 paths at 255, called in a random order, the cache hits only half of the time. A
-  call is then no faster than it was before tuning.
+- With about 2,000 paths at 255, called in a random order, the cache hits only half of the time.
 
 With a shortlist, a hundred million calls over a million paths, with a take after every 50, took:
 
@@ -207,21 +261,24 @@ With a shortlist, a hundred million calls over a million paths, with a take afte
 - Someone who chooses keys can put every listed path in one bucket of the table. With 65,536 places,
   a call can then take 0.25 ms. The answers stay right.
 
-## Accuracy
-This checks each estimate of 100 million calls over a million paths, with the default sketch:
+Halvings aside, a batch takes about as long as a single call. On a shortlist, that's a call that makes
+the same change to the list, and **large batches make such changes more common,** since they make
+their paths hot. Over a million equally likely paths, with 65,536 places and no halving, a batch of 1
+took 20 ns, and one of 64 took 270.
 
-    test/full_size.sh
+## Accuracy
+A *tally* is the exact count of a path's calls, capped at 255 and halved at the same moments as its
+estimate. test/full_size.sh compares the two at each of 100 million calls over a million paths, with
+the default sketch:
 
 | Load | Estimates below the tally | Above it | Hot, with a tally under 32 |
 |-|-|-|-|
-| All paths equally likely | 0 | 25% | 0 |
-| A few favourites, which change | 0 | 0.5% | 31 |
+| `even`: all paths equally likely | 0 | 25% | 0 |
+| `skewed`: a few favourites, which change | 0 | 0.5% | 31 |
 
 ## What's proved
 Each rule here holds for every key, size, period and run of calls that the package accepts. The proofs
 cover the vector code and the cache. Beside each rule is the function or the type that claims it.
-
-A *tally* is the exact count of a path's calls, capped at 255 and halved at the same moments.
 
 | A run of single calls | Its law in laws/calls.stet |
 |-|-|
@@ -290,19 +347,13 @@ The proofs stop here:
 | A shortlist takes what Memory says | The tests count the bytes that the heap is asked for, from 1 to 65,536 places. |
 | The optimised shortlist gives the answers of a plain, slow one (checks/plain_shortlist.stet) | The tests compare them with up to 100 places, on calls and on batches, and test/agreement.sh runs those optimised. At full size, test/shortlist.sh checks the scores against exact counts. |
 | A hundred million calls with a shortlist take seconds | test/shortlist.sh fails at a pace of 15 s, or 20 with the long period. test/shortlist_worst.sh tries a `--min` build, and allows the overrun sketch 75 s. |
-| A user's program can be released, and a wrapper can use the public types | test/users.sh adds the package to new projects. It releases and runs two programs, and checks that each public type can be exported to eight languages. slow/wrappers.sh releases a library for C, builds one for Python, and calls them. slow/each_method.sh releases a program for each public method, and slow/own_claims.sh one with claims of its own. |
+| A user's program can be released, and a wrapper can use the public types | test/users.sh adds the package to new projects. It releases and runs two programs, runs this page's first example, and checks that each public type can be exported to eight languages. slow/wrappers.sh releases a library for C, builds one for Python, and calls them. slow/each_method.sh releases a program for each public method, and slow/own_claims.sh one with claims of its own. |
 
 `stet test --scripts` runs them all, apart from those in slow/. Run those by hand after changing a
 claim, since one that's proved here can still fail in a user's release.
 
 The scripts only check the code for the processor that they run on, which so far has had AVX2.
-checks/agreement.stet has also passed by hand on the code for a processor without AVX2, in Wasm and,
-with 2 million calls, in JavaScript, but that was before batches were added. The code for arm64
-builds, but has never been run. Nothing checks the huge page, or the times under Speed.
-
-## What's checked at run time
-A size or period below 1 is the caller's mistake, and panics where it's passed. So is a number of
-places outside 1 to 65,536, a batch's count outside 1 to 1,000,000, or a negative count for `hottest`.
-`BlockCount.of(n)`, `Period.of(n)`, `PlaceCount.of(n)` and `CallCount.of(n)` check a number from
-outside. A size that doesn't fit in memory ends the program, and not always at creation: Linux only
-supplies a page when it's first used, which for most pages of a huge sketch is the first halving.
+An earlier checks/agreement.stet, with single calls only, passed by hand on the code for a processor
+without AVX2, in Wasm and, with 2 million calls, in JavaScript. It hasn't been run on those with
+batches. The code for arm64 builds, but has never been run, and macOS and Windows haven't been tried.
+Nothing checks the huge page, or the times under "Speed".

@@ -34,6 +34,12 @@ expect_release "70 255
 1
 none"
 
+# README.md's first example prints what README.md says.
+readme_block() { sed -n "/^\`\`\`$1\$/,/^\`\`\`\$/p" "$package/README.md" | sed '1d;$d'; }
+project=readme
+readme_block stet >src/main.stet
+expect_output "nice -n 19 stet run" "$(readme_block text)"
+
 # A wrapper for any language can take and return each public type, including any that's added later.
 new_library every_type <<'END'
 import vm/hotpath
