@@ -177,15 +177,21 @@ pub inline fn Shortlist.least_score(self, sketch: Sketch, key: u64, count: CallC
   // spares `record` a second look at the path's counters.
   if count == 1 { return 0 }
 
-  // The path's earlier calls aren't stored, but the list, the period and an estimate below 255 each
-  // put a limit on them. A path with more calls than `most_left_out` is sure to be listed.
-  most_when_cold = u64(hot_estimate - 1)
-  is_full = @listings.size >= @place_count()
-  most_left_out = if is_full { max(@last().score, most_when_cold) } else { most_when_cold }
-  most = min(u64(sketch.period - sketch.room()), most_left_out)
+  @most_calls_so_far(sketch, key) + u64(count)
+}
+
+// Returns the most calls that an unlisted path can have had in the period of the next call. They
+// aren't stored, but the period, the list and an estimate below 255 each put a limit on them.
+inline fn Shortlist.most_calls_so_far(self, sketch: Sketch, key: u64) -> u64 {
+  most = min(u64(sketch.period - sketch.room()), @most_calls_left_out())
   estimate = sketch.estimate(key)
-  earlier_calls = if estimate < max_estimate { min(most, estimate) } else { most }
-  earlier_calls + u64(count)
+  if estimate < max_estimate { min(most, estimate) } else { most }
+}
+
+// A path that has had more calls than this since the last halving is sure to be listed.
+inline fn Shortlist.most_calls_left_out(self) -> u64 {
+  most_when_cold = u64(hot_estimate - 1)
+  if @listings.size < @place_count() { most_when_cold } else { max(@last().score, most_when_cold) }
 }
 
 // The rule for a take.
